@@ -1,0 +1,93 @@
+// What one controller knows about the others, and how it detects silence.
+//
+// A message's own timestamp can't show how long it was on its way, since the clocks differ. But it
+// echoes one of the receiver's timestamps, and can't be older than that. So a peer is in contact
+// while it has echoed a recent one, which also shows that the link works in both directions.
+import ./protocol { Message, Policy, Seconds, Status, Unit }
+
+// What a peer said about itself, at some time after `echo` by our clock.
+pub data Report { status: Status, run_time: Seconds, echo: Seconds }
+
+type Peer { last_sent_at: Seconds? = none, report: Report? = none }
+
+pub type Peers { timeout: Seconds, peers: List<Peer> }
+
+pub fn Peers.new(policy: Policy) -> Peers {
+  Peers { timeout: policy.timeout, peers: List.filled(policy.units, Peer {}) }
+}
+
+fn Peers.is_recent(self, time: Seconds, now: Seconds) -> Bool { now - @timeout <= time <= now }
+
+// Takes note of a message, and returns whether it's fresh. A repeated, overtaken or late one isn't.
+pub fn Peers.hear(edit self, message: Message, now: Seconds) -> Bool {
+  claim result
+    == ((message.echo is some(echo) and now - @timeout <= echo <= now)
+      and not ((old self).echo_for(message.from) is some(last) and message.sent_at <= last))
+
+  // A stale message makes nobody reachable, and keeps nobody so.
+  claim result or every unit in 0..@peers.size { @peers[unit].report == old @peers[unit].report }
+
+  if @echo_for(message.from) is some(last) and message.sent_at <= last { return false }
+
+  // Even a late message is echoed, or two peers that had lost contact could never regain it.
+  @peers[message.from].last_sent_at = message.sent_at
+  echo = message.echo else return false
+  if not @is_recent(echo, now) { return false }
+
+  @peers[message.from].report = Report { status: message.status, run_time: message.run_time, echo }
+  true
+}
+
+pub fn Peers.echo_for(self, unit: Unit) -> Seconds? { @peers[unit].last_sent_at }
+
+// Returns a peer's latest report, or none if it's out of contact.
+pub fn Peers.report(self, unit: Unit, now: Seconds) -> Report? {
+  report = try @peers[unit].report
+  if @is_recent(report.echo, now) { report } else { none }
+}
+
+pub fn Peers.is_alone(self, now: Seconds) -> Bool {
+  claim result == every unit in 0..@peers.size { @report(unit, now) is none }
+
+  for unit in 0..@peers.size {
+    if @report(unit, now) is not none { return false }
+  }
+
+  true
+}
+
+// Returns the running time of a peer that's reachable and on standby.
+pub fn Peers.standby_run_time(self, unit: Unit, now: Seconds) -> Seconds? {
+  report = try @report(unit, now)
+  if report.status is :standby { report.run_time } else { none }
+}
+
+// Returns the reachable standby unit that has run the least. The lowest number wins a tie.
+pub fn Peers.least_worn_standby(self, now: Seconds) -> Unit? {
+  claim (result is none) == every unit in 0..@peers.size { @standby_run_time(unit, now) is none }
+  claim if result is some(chosen) {
+    @standby_run_time(chosen, now) is some(least) and every unit in 0..@peers.size {
+      if @standby_run_time(unit, now) is some(run_time) {
+        least < run_time or (least == run_time and chosen <= unit)
+      }
+    }
+  }
+
+  var best: Unit? = none, least = 0
+  for unit in 0..@peers.size {
+    invariant if best is some(chosen) { chosen < unit and @standby_run_time(chosen, now) == least }
+    invariant every other in 0..unit {
+      if @standby_run_time(other, now) is some(time) {
+        best is some(chosen) and (least < time or (least == time and chosen <= other))
+      }
+    }
+
+    run_time = @standby_run_time(unit, now) else continue
+    if best is none or run_time < least {
+      best = unit
+      least = run_time
+    }
+  }
+
+  best
+}

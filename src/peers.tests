@@ -1,0 +1,45 @@
+const policy = Policy { units: 4, need: 1, turn: 100, timeout: 10 }
+
+// A message to unit 0, from a peer whose clock is far ahead.
+fn message(from: Unit, echo: Seconds, status: Status = :standby, run_time: Seconds = 0) -> Message {
+  Message { from, to: 0, sent_at: 5000 + echo, echo, status, run_time }
+}
+
+test "a peer is in contact until the timestamp that it echoed is a timeout old" {
+  var peers = Peers(policy)
+  expect peers.is_alone(0)
+  expect peers.hear(message(1, echo: 20), 28)
+  expect not peers.is_alone(30)
+  expect peers.is_alone(31)
+}
+
+test "a late message, or one from a peer that can't hear us, is echoed but isn't contact" {
+  var peers = Peers(policy)
+  expect not peers.hear(Message { ..message(1, echo: 20), echo: each(none, 19, 31) }, 30)
+  expect peers.is_alone(30)
+  expect peers.echo_for(1) == 5020
+}
+
+test "a repeated or overtaken message is ignored" {
+  var peers = Peers(policy)
+  expect peers.hear(message(1, echo: 20, status: :extra), 22)
+  expect not peers.hear(message(1, echo: each(19, 20)), 23)
+  expect peers.report(1, 23)?.status == :extra
+}
+
+test "the least worn standby is chosen from those in contact" {
+  var peers = Peers(policy)
+  expect peers.least_worn_standby(0) is none
+
+  _ = peers.hear(message(1, echo: 22, status: :extra, run_time: 1), 24)
+  _ = peers.hear(message(2, echo: 22, run_time: 70), 24)
+  _ = peers.hear(message(3, echo: 20, run_time: 60), 24)
+  expect peers.least_worn_standby(30) == 3
+  expect peers.least_worn_standby(31) == 2
+}
+
+test "the lowest number wins a tie" {
+  var peers = Peers(policy)
+  for unit in [3, 2] { _ = peers.hear(message(Unit(unit), echo: 20), 22) }
+  expect peers.least_worn_standby(22) == 2
+}

@@ -1,0 +1,52 @@
+// What the controllers agree on beforehand, and what they tell each other.
+
+// A controller's place in the cluster, counted from 0.
+pub type Unit = Size
+
+// A length of time, or a reading of one controller's clock. The clocks run at the same rate and
+// keep going through a crash, but a reading is only ever compared with others from the same clock.
+pub type Seconds = Int
+
+// A question and its answer take two seconds at best.
+pub const shortest_timeout = 3
+
+// The operator's settings, which are the same on every controller.
+pub data Policy { units: Size, need: Size, turn: Seconds, timeout: Seconds }
+  where 1 <= need <= units and shortest_timeout <= timeout < turn
+
+// The room has one slot for each unit that must run. A duty is a unit's hold on one of them. Lost
+// messages can leave two units in the same slot, and then the term says which is the newer.
+pub data Duty { slot: Size, term: Int, holder: Unit }
+
+pub fn Duty.supersedes(self, other: Duty) -> Bool {
+  @slot == other.slot and (@term > other.term or (@term == other.term and @holder > other.holder))
+}
+
+// An extra unit is cooling as a precaution, without a duty.
+pub type Status = standby | extra | on_duty(Duty)
+
+// One request for relief. `asked_at` is by the clock of `from`, and tells its requests apart.
+pub data Handover { from: Unit, to: Unit, asked_at: Seconds }
+
+// The only message. Each controller sends one to each peer every second, and it says everything, so
+// the next one makes up for any that's lost.
+pub data Message {
+  from: Unit,
+  to: Unit,
+  sent_at: Seconds,
+  echo: Seconds?,  // the latest `sent_at` that the sender has had from the receiver
+  status: Status,
+  run_time: Seconds = 0,
+  requests: Handover? = none,
+  confirms: Handover? = none,
+}
+
+test "of two duties in one slot, exactly one supersedes the other" (
+  terms: (u8, u8),
+  holders: (Unit, Unit),
+) {
+  a = Duty { slot: 0, term: terms.0, holder: holders.0 }
+  b = Duty { slot: 0, term: terms.1, holder: holders.1 }
+  expect Int(a.supersedes(b)) + Int(b.supersedes(a)) == Int(a != b)
+  expect not a.supersedes(Duty { ..b, slot: 1 })
+}
