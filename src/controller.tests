@@ -1,0 +1,127 @@
+// A few controllers whose messages are passed by hand. No two of their clocks agree.
+type Bench { units: List<Controller>, now: Seconds = 0 }
+
+fn clock_offset(unit: Unit) -> Seconds { [700, -5000, 90_000, 0, 31][unit] }
+
+fn Bench.new(units: Size, need: Size) -> Bench {
+  policy = Policy { units, need, turn: 100, timeout: 10 }
+  Bench { units: List.filled_by(units, unit => Controller(unit, policy, clock_offset(unit))) }
+}
+
+fn Bench.message(self, from: Unit, to: Unit) -> Message {
+  @units[from].message_to(to, @now + clock_offset(from))
+}
+
+fn Bench.deliver(edit self, message: Message) -> Change? {
+  @units[message.to].receive(message, @now + clock_offset(message.to))
+}
+
+// Runs up to the given second. Only the listed units exchange messages, and they do so at once.
+fn Bench.run_to(edit self, end: Seconds, linked: [Int]) {
+  while @now < end {
+    @now += 1
+    for from in linked {
+      for to in linked {
+        if from != to { _ = @deliver(@message(from, to)) }
+      }
+    }
+
+    for unit in 0..@units.size { _ = @units[unit].tick(@now + clock_offset(unit)) }
+  }
+}
+
+// Passes one message, a second later.
+fn Bench.send(edit self, from: Unit, to: Unit) -> Change? {
+  @now += 1
+  @deliver(@message(from, to))
+}
+
+fn Bench.cooling(self) -> List<Int> {
+  @units.filter(controller => controller.is_cooling()).map(controller => controller.unit)
+}
+
+// Unit 0's turn has just ended, and it's about to ask unit 1.
+fn at_end_of_turn() -> Bench {
+  var bench = Bench(3, need: 1)
+  bench.run_to(100, [0, 1, 2])
+  bench
+}
+
+test "a unit asks for relief when its turn ends, and not before" {
+  var bench = Bench(3, need: 1)
+  bench.run_to(99, [0, 1, 2])
+  expect bench.units[0].requests() is none
+  bench.run_to(100, [0, 1, 2])
+  expect bench.units[0].requests()?.to == 1
+}
+
+test "a unit rests only once its replacement has confirmed" {
+  var bench = at_end_of_turn()
+  expect bench.send(0, 2) is none
+  expect bench.send(0, 1) == :relieving(0)
+  expect bench.cooling() == [0, 1]
+  expect bench.send(1, 0) == :relieved_by(1)
+  expect bench.cooling() == [1]
+}
+
+test "a confirmation counts for a timeout after the request" {
+  var bench = at_end_of_turn()
+  _ = bench.send(0, 1)
+  confirmation = bench.message(1, 0)
+  bench.now = each(110, 111)
+  _ = bench.deliver(confirmation)
+  expect bench.units[0].is_cooling() == (bench.now == 111)
+}
+
+test "a confirmation from an earlier handover doesn't count" {
+  var bench = Bench(2, need: 1)
+  bench.run_to(100, [0, 1])
+  _ = bench.send(0, 1)
+  earlier = bench.message(1, 0)
+  while bench.now < 200 or bench.units[0].requests() is none { bench.run_to(bench.now + 1, [0, 1]) }
+
+  expect bench.deliver(earlier) is none
+  expect bench.cooling() == [0]
+}
+
+test "one replacement doesn't relieve two units" {
+  // Units 0 and 1 don't get through to unit 2 until both have asked it.
+  var bench = Bench(3, need: 2)
+  bench.run_to(49, [0, 1, 2])
+  while bench.now < 100 {
+    bench.run_to(bench.now + 1, [0, 1])
+    for unit in [0, 1] {
+      _ = bench.deliver(Message { ..bench.message(unit, 2), requests: none })
+      _ = bench.deliver(bench.message(2, unit))
+    }
+  }
+
+  bench.run_to(101, [0, 1])
+  expect bench.units[0].requests()?.to == 2 and bench.units[1].requests()?.to == 2
+
+  expect bench.send(1, 2) == :relieving(1)
+  expect bench.send(0, 2) is none
+  expect bench.send(2, 0) is none
+  expect bench.send(2, 1) == :relieved_by(2)
+  expect bench.cooling() == [0, 2]
+}
+
+test "the job goes to the standby with the fewest running hours" {
+  var bench = Bench(3, need: 1)
+  bench.units[1].run_time = 5
+  bench.run_to(110, [0, 1, 2])
+  expect bench.cooling() == [2]
+}
+
+test "a unit that can't be reached is passed over" {
+  var bench = Bench(3, need: 1)
+  bench.run_to(80, [0, 1, 2])
+  bench.run_to(110, [0, 2])
+  expect bench.units[2].duty() is not none and not bench.units[0].is_cooling()
+}
+
+test "with nobody on standby, a unit runs on past its turn" {
+  var bench = Bench(2, need: 2)
+  bench.run_to(500, [0, 1])
+  expect bench.units.map(controller => controller.run_time) == [500, 500]
+}
