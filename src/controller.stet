@@ -11,12 +11,20 @@ data Turn {
   requests: Handover? = none,  // the open request to be relieved of it
 }
 
-type Role = standby | on_duty(Turn)
+// A unit that's cooling without a duty.
+data Extra {
+  needed_at: Seconds,  // the last time that it had a reason to run
+}
+
+type Role = standby | extra(Extra) | on_duty(Turn)
 
 // A change in what a unit is doing.
 pub type Change =
-  | relieving(Unit)    // It started cooling, at this unit's request.
-  | relieved_by(Unit)  // It rests, since this unit has confirmed.
+  | relieving(Unit)      // It started cooling, at this unit's request.
+  | relieved_by(Unit)    // It rests, since this unit has confirmed.
+  | lost_contact         // It started cooling, since every peer is silent.
+  | superseded_by(Unit)  // It cools on as an extra, since this unit now has its duty.
+  | stood_down           // It was extra, and rests.
 
 pub type Controller {
   pub readonly unit: Unit,
@@ -27,16 +35,34 @@ pub type Controller {
 }
 
 // Nobody has run yet, so the lowest numbers take the first turns. Those are staggered, or the units
-// would all ask for the same replacement at once, turn after turn.
+// would all ask for the same replacement at once, turn after turn. The others
+// cool until they hear that they aren't needed.
 pub fn Controller.new(unit: Unit, policy: Policy, now: Seconds) -> Controller {
   role: Role = if unit < policy.need {
     ends_at = now + policy.turn - policy.turn / policy.need * (policy.need - 1 - unit)
     :on_duty(Turn { duty: Duty { slot: unit, term: 0, holder: unit }, ends_at })
   } else {
-    :standby
+    extra_from(now)
   }
 
   Controller { unit, policy, role, peers: Peers(policy) }
+}
+
+fn extra_from(now: Seconds) -> Role { :extra(Extra { needed_at: now }) }
+
+// Starts again after a crash. Only the running time, the duty and the end of its turn survive one,
+// so a real controller has to save a new duty before it sends another message.
+pub fn Controller.restart(edit self, now: Seconds) {
+  claim @is_cooling() and @duty() == (old self).duty()
+
+  // Nothing that was asked before the crash can be confirmed after it.
+  claim @requests() is none and @confirms() is none
+
+  @peers = Peers(@policy)
+  @role = match @role {
+    :on_duty(turn) => :on_duty(Turn { duty: turn.duty, ends_at: turn.ends_at })
+    :standby | :extra(_) => extra_from(now)
+  }
 }
 
 pub fn Controller.is_cooling(self) -> Bool { @role is not :standby }
@@ -59,6 +85,7 @@ pub fn Controller.message_to(self, to: Unit, now: Seconds) -> Message {
 
   status: Status = match @role {
     :standby => :standby
+    :extra(_) => :extra
     :on_duty(turn) => :on_duty(turn.duty)
   }
 
@@ -109,11 +136,17 @@ pub fn Controller.receive(edit self, message: Message, now: Seconds) -> Change? 
       @role = :on_duty(Turn { duty, ends_at: now + @policy.turn, confirms: request })
       :relieving(message.from)
     }
+    :extra(_) => none
     :on_duty(turn) => {
-      if not theirs.supersedes(turn.duty) or not @is_confirmation(message, now) { return none }
+      if not theirs.supersedes(turn.duty) { return none }
 
-      @role = :standby
-      :relieved_by(message.from)
+      if @is_confirmation(message, now) {
+        @role = :standby
+        return :relieved_by(message.from)
+      }
+
+      @role = extra_from(now)
+      :superseded_by(message.from)
     }
   }
 }
@@ -123,7 +156,20 @@ fn Controller.is_confirmation(self, message: Message, now: Seconds) -> Bool {
   message.confirms == request and message.from == request.to and is_open(request, @policy, now)
 }
 
-pub fn Controller.tick(edit self, now: Seconds) {
+pub fn Controller.tick(edit self, now: Seconds) -> Change? {
+  // A unit with no peer in contact is cooling.
+  claim if @peers.is_alone(now) { @is_cooling() }
+
+  // Time alone never ends a duty, and an extra rests only if enough others say that they're
+  // running.
+  claim if (old self).is_cooling() and not @is_cooling() {
+    (old self).duty() is none
+      and @peers.count_on_duty(now) >= @policy.need
+      and result == :stood_down
+  }
+
+  claim @confirms() == (old self).confirms()
+
   // A new request goes out only once the turn is over, and to the least worn reachable standby.
   claim if @requests() is some(request) and (old self).requests() != request {
     (old @role) is :on_duty(turn)
@@ -133,11 +179,42 @@ pub fn Controller.tick(edit self, now: Seconds) {
       and @peers.least_worn_standby(now) == request.to
   }
 
-  if @role is :on_duty(turn) and now >= turn.ends_at {
-    @role = :on_duty(Turn { ..turn, requests: @request_for_relief(now) })
+  change = match @role {
+    :standby => @tick_on_standby(now)
+    :extra(extra) => @tick_as_extra(extra, now)
+    :on_duty(turn) => {
+      if now >= turn.ends_at {
+        @role = :on_duty(Turn { ..turn, requests: @request_for_relief(now) })
+      }
+
+      none
+    }
   }
 
   if @is_cooling() { @run_time += 1 }
+  change
+}
+
+fn Controller.tick_on_standby(edit self, now: Seconds) -> Change? {
+  if not @peers.is_alone(now) { return none }
+
+  @role = extra_from(now)
+  :lost_contact
+}
+
+// An extra waits out a quiet timeout before it stands down. By then every report that it holds was
+// sent after it was last needed, and a flickering link can't switch it on and off each second.
+fn Controller.tick_as_extra(edit self, extra: Extra, now: Seconds) -> Change? {
+  if @peers.is_alone(now) {
+    @role = extra_from(now)
+    return none
+  }
+
+  if now - extra.needed_at <= @policy.timeout { return none }
+  if not @peers.fill_every_slot(@policy.need, now) { return none }
+
+  @role = :standby
+  :stood_down
 }
 
 // Keeps to the open request while its unit could still accept it, and otherwise chooses afresh.

@@ -125,3 +125,56 @@ test "with nobody on standby, a unit runs on past its turn" {
   bench.run_to(500, [0, 1])
   expect bench.units.map(controller => controller.run_time) == [500, 500]
 }
+
+test "units without a duty cool until they have been in contact for a timeout" {
+  var bench = Bench(3, need: 1)
+  bench.run_to(10, [0, 1, 2])
+  expect bench.cooling() == [0, 1, 2]
+  bench.run_to(11, [0, 1, 2])
+  expect bench.cooling() == [0, 2]  // Unit 2 speaks last, so it got its first echo a second later.
+  bench.run_to(12, [0, 1, 2])
+  expect bench.cooling() == [0]
+}
+
+test "a unit that loses contact starts cooling, and stands down when contact returns" {
+  var bench = Bench(3, need: 1)
+  bench.run_to(20, [0, 1, 2])
+  bench.run_to(29, [0, 1])  // The last echo that unit 2 got was of second 19.
+  expect bench.cooling() == [0]
+  bench.run_to(30, [0, 1])
+  expect bench.cooling() == [0, 2]
+
+  bench.run_to(60, [0, 1])
+  bench.run_to(70, [0, 1, 2])
+  expect bench.cooling() == [0, 2]
+  bench.run_to(72, [0, 1, 2])
+  expect bench.cooling() == [0]
+}
+
+test "an extra doesn't stand down until it hears from every slot" {
+  var bench = Bench(3, need: 2)
+  bench.run_to(40, [1, 2])
+  expect bench.cooling() == [0, 1, 2]
+}
+
+test "a unit whose confirmation is lost cools on, and later stands down as an extra" {
+  var bench = at_end_of_turn()
+  _ = bench.send(0, 1)
+  bench.run_to(120, [1, 2])
+  expect bench.units[0].duty() is not none
+
+  bench.run_to(125, [0, 1, 2])
+  expect bench.units[0].duty() is none and bench.cooling() == [0, 1]
+  bench.run_to(140, [0, 1, 2])
+  expect bench.cooling() == [1]
+}
+
+test "a restarted unit cools, keeps its hours and forgets its request" {
+  var bench = at_end_of_turn()
+  _ = bench.send(0, 1)
+  for unit in [0, 2] { bench.units[unit].restart(bench.now + clock_offset(unit)) }
+
+  expect bench.send(1, 0) == :superseded_by(1)
+  expect bench.cooling() == [0, 1, 2]
+  expect bench.units[0].run_time == 100
+}

@@ -56,6 +56,31 @@ pub fn Peers.is_alone(self, now: Seconds) -> Bool {
   true
 }
 
+// Returns the slot that a reachable peer says it's running in.
+pub fn Peers.slot_of(self, unit: Unit, now: Seconds) -> Size? {
+  report = try @report(unit, now)
+  if report.status is :on_duty(duty) { duty.slot } else { none }
+}
+
+// Whether each of the room's slots has a reachable peer that says it's running there.
+pub fn Peers.fill_every_slot(self, need: Size, now: Seconds) -> Bool {
+  claim if result { @count_on_duty(now) >= need }
+
+  slots = List.filled_by(@peers.size, unit => @slot_of(unit, now))
+  for slot in 0..need {
+    invariant every filled in 0..slot { slots.any(held => held is some(s) and s == filled) }
+
+    if not slots.any(held => held is some(s) and s == slot) { return false }
+  }
+
+  proof protocol.one_unit_for_each_slot(slots, need)
+  true
+}
+
+pub spec fn Peers.count_on_duty(self, now: Seconds) -> Int {
+  range_list(0, @peers.size).count(unit => @slot_of(unit, now) is not none)
+}
+
 // Returns the running time of a peer that's reachable and on standby.
 pub fn Peers.standby_run_time(self, unit: Unit, now: Seconds) -> Seconds? {
   report = try @report(unit, now)

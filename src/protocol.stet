@@ -41,6 +41,26 @@ pub data Message {
   confirms: Handover? = none,
 }
 
+// A unit is in one slot at most, so it takes as many units as there are slots to fill them all.
+pub proof fn one_unit_for_each_slot(slots: [Size?], need: Int) {
+  require every slot in 0..need { slots.any(held => held is some(s) and s == slot) }
+  claim slots.count(held => held is some(s) and s < need) >= need
+  decreases need
+
+  if need > 0 {
+    one_unit_for_each_slot(slots, need - 1)
+    count_next_slot(slots, need - 1)
+  }
+}
+
+proof fn count_next_slot(slots: [Size?], slot: Int) {
+  claim slots.count(held => held is some(s) and s < slot + 1)
+    == slots.count(held => held is some(s) and s < slot)
+      + slots.count(held => held is some(s) and s == slot)
+
+  if slots.size > 0 { count_next_slot(slots[..slots.size - 1], slot) }
+}
+
 test "of two duties in one slot, exactly one supersedes the other" (
   terms: (u8, u8),
   holders: (Unit, Unit),
