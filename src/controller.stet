@@ -14,6 +14,7 @@ data Turn {
 // A unit that's cooling without a duty.
 data Extra {
   needed_at: Seconds,  // the last time that it had a reason to run
+  alone_at: Seconds,   // the last time that it had no peer in contact, or else when it became extra
 }
 
 type Role = standby | extra(Extra) | on_duty(Turn)
@@ -23,6 +24,8 @@ pub type Change =
   | relieving(Unit)      // It started cooling, at this unit's request.
   | relieved_by(Unit)    // It rests, since this unit has confirmed.
   | lost_contact         // It started cooling, since every peer is silent.
+  | covering             // It started cooling, since a running unit is silent.
+  | took_duty            // It was extra, and has begun a turn in a silent unit's place.
   | superseded_by(Unit)  // It cools on as an extra, since this unit now has its duty.
   | stood_down           // It was extra, and rests.
 
@@ -45,10 +48,10 @@ pub fn Controller.new(unit: Unit, policy: Policy, now: Seconds) -> Controller {
     extra_from(now)
   }
 
-  Controller { unit, policy, role, peers: Peers(policy) }
+  Controller { unit, policy, role, peers: Peers(policy, now) }
 }
 
-fn extra_from(now: Seconds) -> Role { :extra(Extra { needed_at: now }) }
+fn extra_from(now: Seconds) -> Role { :extra(Extra { needed_at: now, alone_at: now }) }
 
 // Starts again after a crash. Only the running time, the duty and the end of its turn survive one,
 // so a real controller has to save a new duty before it sends another message.
@@ -58,7 +61,7 @@ pub fn Controller.restart(edit self, now: Seconds) {
   // Nothing that was asked before the crash can be confirmed after it.
   claim @requests() is none and @confirms() is none
 
-  @peers = Peers(@policy)
+  @peers = Peers(@policy, now)
   @role = match @role {
     :on_duty(turn) => :on_duty(Turn { duty: turn.duty, ends_at: turn.ends_at })
     :standby | :extra(_) => extra_from(now)
@@ -140,7 +143,8 @@ pub fn Controller.receive(edit self, message: Message, now: Seconds) -> Change? 
     :on_duty(turn) => {
       if not theirs.supersedes(turn.duty) { return none }
 
-      if @is_confirmation(message, now) {
+      // While another slot is vacant, the room needs this unit even though it has been relieved.
+      if @is_confirmation(message, now) and @peers.count_vacancies(now) == 0 {
         @role = :standby
         return :relieved_by(message.from)
       }
@@ -196,10 +200,16 @@ pub fn Controller.tick(edit self, now: Seconds) -> Change? {
 }
 
 fn Controller.tick_on_standby(edit self, now: Seconds) -> Change? {
-  if not @peers.is_alone(now) { return none }
+  if @peers.is_alone(now) {
+    @role = extra_from(now)
+    return :lost_contact
+  }
+
+  vacancies = @peers.count_vacancies(now)
+  if vacancies == 0 or @peers.count_ahead_of(@unit, @run_time, now) >= vacancies { return none }
 
   @role = extra_from(now)
-  :lost_contact
+  :covering
 }
 
 // An extra waits out a quiet timeout before it stands down. By then every report that it holds was
@@ -210,11 +220,30 @@ fn Controller.tick_as_extra(edit self, extra: Extra, now: Seconds) -> Change? {
     return none
   }
 
+  if @peers.count_vacancies(now) > 0 {
+    if @duty_to_take(extra, now) is some(duty) {
+      @role = :on_duty(Turn { duty, ends_at: now + @policy.turn })
+      return :took_duty
+    }
+
+    @role = :extra(Extra { ..extra, needed_at: now })
+    return none
+  }
+
   if now - extra.needed_at <= @policy.timeout { return none }
   if not @peers.fill_every_slot(@policy.need, now) { return none }
 
   @role = :standby
   :stood_down
+}
+
+// An extra is cooling anyway, so it's slow to take a duty. That keeps a unit that was cut off from
+// ousting a healthy one as it comes back. Extras go one at a time, lowest number first.
+fn Controller.duty_to_take(self, extra: Extra, now: Seconds) -> Duty? {
+  if now - extra.alone_at <= @policy.timeout or @peers.has_extra_before(@unit, now) { return none }
+
+  (slot, latest_term) = try @peers.abandoned_slot(now)
+  Duty { slot, term: latest_term + 1, holder: @unit }
 }
 
 // Keeps to the open request while its unit could still accept it, and otherwise chooses afresh.

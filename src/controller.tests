@@ -178,3 +178,50 @@ test "a restarted unit cools, keeps its hours and forgets its request" {
   expect bench.cooling() == [0, 1, 2]
   expect bench.units[0].run_time == 100
 }
+
+test "the least worn standby covers for a silent unit, and then takes its duty" {
+  var bench = Bench(4, need: 1)
+  bench.run_to(20, [0, 1, 2, 3])
+  bench.units[2].run_time = 0
+  bench.run_to(30, [1, 2, 3])
+  expect bench.cooling() == [0, 2] and bench.units[2].duty() is none
+
+  bench.run_to(45, [1, 2, 3])
+  expect bench.cooling() == [0, 2]
+  expect bench.units[2].duty() == Duty { slot: 0, term: 1, holder: 2 }
+
+  bench.run_to(60, [0, 1, 2, 3])
+  expect bench.cooling() == [2]
+}
+
+test "as many standby units start as have gone silent" {
+  var bench = Bench(5, need: 2)
+  bench.run_to(20, [0, 1, 2, 3, 4])
+  bench.run_to(30, [2, 3, 4])
+  expect bench.cooling() == [0, 1, 2, 3]
+
+  bench.run_to(45, [2, 3, 4])
+  expect bench.units[2].duty()?.slot == 0 and bench.units[3].duty()?.slot == 1
+}
+
+test "a standby unit that was cut off doesn't oust the running one" {
+  var bench = Bench(3, need: 1)
+  bench.run_to(20, [0, 1, 2])
+  bench.run_to(60, [0, 1])
+  bench.run_to(65, [1, 2])
+  bench.run_to(90, [0, 1, 2])
+  expect bench.cooling() == [0] and bench.units[0].duty()?.term == 0
+}
+
+test "a relieved unit doesn't rest while another slot is vacant" {
+  // Unit 0's turn ends at 50, just as unit 1 is found to be silent.
+  var bench = Bench(3, need: 2)
+  bench.run_to(42, [0, 1, 2])
+  bench.run_to(50, [0, 2])
+  expect bench.send(0, 2) == :relieving(0)
+  bench.now += 2
+  expect bench.send(2, 0) == :superseded_by(2)
+
+  bench.run_to(70, [0, 2])
+  expect bench.units[0].duty()?.slot == 1
+}

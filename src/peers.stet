@@ -10,10 +10,18 @@ pub data Report { status: Status, run_time: Seconds, echo: Seconds }
 
 type Peer { last_sent_at: Seconds? = none, report: Report? = none }
 
-pub type Peers { timeout: Seconds, peers: List<Peer> }
+// Silence is timed for each slot too, so that a slot doesn't look vacant in mid-handover, when the
+// old unit's message has come and the new one's hasn't.
+type Slot { latest_term: Int = 0, filled_at: Seconds }
 
-pub fn Peers.new(policy: Policy) -> Peers {
-  Peers { timeout: policy.timeout, peers: List.filled(policy.units, Peer {}) }
+pub type Peers { timeout: Seconds, peers: List<Peer>, slots: List<Slot> }
+
+pub fn Peers.new(policy: Policy, now: Seconds) -> Peers {
+  Peers {
+    timeout: policy.timeout,
+    peers: List.filled(policy.units, Peer {}),
+    slots: List.filled(policy.need, Slot { filled_at: now }),
+  }
 }
 
 fn Peers.is_recent(self, time: Seconds, now: Seconds) -> Bool { now - @timeout <= time <= now }
@@ -35,6 +43,12 @@ pub fn Peers.hear(edit self, message: Message, now: Seconds) -> Bool {
   if not @is_recent(echo, now) { return false }
 
   @peers[message.from].report = Report { status: message.status, run_time: message.run_time, echo }
+  if message.status is :on_duty(duty) {
+    edit slot = @slots[duty.slot]
+    slot.latest_term = max(slot.latest_term, duty.term)
+    slot.filled_at = max(slot.filled_at, echo)
+  }
+
   true
 }
 
@@ -115,4 +129,39 @@ pub fn Peers.least_worn_standby(self, now: Seconds) -> Unit? {
   }
 
   best
+}
+
+// Counts the slots that no peer has reported from for a timeout.
+pub fn Peers.count_vacancies(self, now: Seconds) -> Int {
+  @slots.count(slot => not @is_recent(slot.filled_at, now))
+}
+
+// Returns a slot that has been vacant for a further timeout, and the latest term seen in it.
+pub fn Peers.abandoned_slot(self, now: Seconds) -> (Size, Int)? {
+  at = try @slots.find_where(slot => now - slot.filled_at > 2 * @timeout)
+  (at, @slots[at].latest_term)
+}
+
+// Counts the reachable units that would fill a vacancy before this standby unit does: the extras,
+// which are cooling already, and the less worn of those on standby.
+pub fn Peers.count_ahead_of(self, unit: Unit, run_time: Seconds, now: Seconds) -> Int {
+  var count = 0
+  for other in 0..@peers.size {
+    report = @report(other, now) else continue
+    count += Int(match report.status {
+      :extra => true
+      :standby => (report.run_time, other) < (run_time, unit)
+      :on_duty(_) => false
+    })
+  }
+
+  count
+}
+
+pub fn Peers.has_extra_before(self, unit: Unit, now: Seconds) -> Bool {
+  for other in 0..unit {
+    if @report(other, now)?.status == :extra { return true }
+  }
+
+  false
 }

@@ -6,7 +6,7 @@ fn message(from: Unit, echo: Seconds, status: Status = :standby, run_time: Secon
 }
 
 test "a peer is in contact until the timestamp that it echoed is a timeout old" {
-  var peers = Peers(policy)
+  var peers = Peers(policy, 0)
   expect peers.is_alone(0)
   expect peers.hear(message(1, echo: 20), 28)
   expect not peers.is_alone(30)
@@ -14,21 +14,21 @@ test "a peer is in contact until the timestamp that it echoed is a timeout old" 
 }
 
 test "a late message, or one from a peer that can't hear us, is echoed but isn't contact" {
-  var peers = Peers(policy)
+  var peers = Peers(policy, 0)
   expect not peers.hear(Message { ..message(1, echo: 20), echo: each(none, 19, 31) }, 30)
   expect peers.is_alone(30)
   expect peers.echo_for(1) == 5020
 }
 
 test "a repeated or overtaken message is ignored" {
-  var peers = Peers(policy)
+  var peers = Peers(policy, 0)
   expect peers.hear(message(1, echo: 20, status: :extra), 22)
   expect not peers.hear(message(1, echo: each(19, 20)), 23)
   expect peers.report(1, 23)?.status == :extra
 }
 
 test "the least worn standby is chosen from those in contact" {
-  var peers = Peers(policy)
+  var peers = Peers(policy, 0)
   expect peers.least_worn_standby(0) is none
 
   _ = peers.hear(message(1, echo: 22, status: :extra, run_time: 1), 24)
@@ -39,7 +39,7 @@ test "the least worn standby is chosen from those in contact" {
 }
 
 test "the lowest number wins a tie" {
-  var peers = Peers(policy)
+  var peers = Peers(policy, 0)
   for unit in [3, 2] { _ = peers.hear(message(Unit(unit), echo: 20), 22) }
   expect peers.least_worn_standby(22) == 2
 }
