@@ -127,6 +127,11 @@ pub fn Controller.receive(edit self, message: Message, now: Seconds) -> Change? 
     not (old self).is_cooling() and message.requests == request and request.to == @unit
   }
 
+  // A duty is given up only for a newer one in the same slot.
+  claim if (old self).duty() is some(had) and @duty() != had {
+    message.status is :on_duty(newer) and newer.supersedes(had)
+  }
+
   if not @peers.hear(message, now) { return none }
   :on_duty(theirs) = message.status else return none
 
@@ -172,6 +177,7 @@ pub fn Controller.tick(edit self, now: Seconds) -> Change? {
       and result == :stood_down
   }
 
+  claim if (old self).duty() is some(had) { @duty() == had }
   claim @confirms() == (old self).confirms()
 
   // A new request goes out only once the turn is over, and to the least worn reachable standby.

@@ -1,0 +1,122 @@
+// The controllers, and the messages that are on their way between them. Whoever drives a cluster
+// decides which messages are sent, how often and how slowly, and when controllers crash. Its claims
+// hold whatever it decides.
+import ./controller { Change, Controller }
+import ./protocol { Duty, Message, Policy, Seconds, Unit }
+
+part proofs/cluster
+
+pub type Cluster {
+  pub readonly policy: Policy,
+  pub readonly controllers: List<Controller>,
+  pub readonly is_down: List<Bool>,
+  in_flight: Map<Seconds, List<Message>> = Map(),  // by time of arrival
+}
+  claim @is_down.size == @controllers.size
+
+  // A unit gives up a duty only for a newer one in its slot, so the newest is always held.
+  claim every slot in 0..@policy.need { is_held(@controllers, Duty { slot, term: 0, holder: 0 }) }
+  claim every _, messages in @in_flight { are_backed(@controllers, messages) }
+
+// Whether some controller has this duty, or a newer one in the same slot.
+spec fn is_held(controllers: [Controller], duty: Duty) -> Bool {
+  any controller in controllers { holds(controller, duty) }
+}
+
+spec fn holds(controller: Controller, duty: Duty) -> Bool {
+  controller.duty() is some(held) and held.slot == duty.slot and not duty.supersedes(held)
+}
+
+spec fn are_backed(controllers: [Controller], messages: [Message]) -> Bool {
+  every message in messages {
+    if message.status is :on_duty(duty) { is_held(controllers, duty) }
+  }
+}
+
+pub fn Cluster.new(policy: Policy) -> Cluster {
+  controllers = List.filled_by(policy.units, unit => Controller(unit, policy, 0))
+  prove every slot in 0..policy.need { holds(controllers[slot], Duty { slot, term: 0, holder: 0 }) }
+  Cluster { policy, controllers, is_down: List.filled(policy.units, false) }
+}
+
+// A unit stops while its controller is down.
+pub fn Cluster.is_cooling(self, unit: Unit) -> Bool {
+  @controllers[unit].is_cooling() and not @is_down[unit]
+}
+
+pub fn Cluster.count_cooling(self) -> Int {
+  claim result == range_list(0, @controllers.size).count(unit => @is_cooling(unit))
+
+  // The room is never short by more units than are down.
+  claim result >= @policy.need - @is_down.count(is_down => is_down)
+
+  proof every_slot_is_filled(@controllers, @policy.need)
+
+  var count = 0
+  for unit in 0..@controllers.size {
+    invariant count == range_list(0, unit).count(each => @is_cooling(each))
+    invariant count + @is_down[..unit].count(is_down => is_down)
+      >= @controllers[..unit].count(controller => controller.duty() is not none)
+
+    if @is_cooling(unit) { count += 1 }
+  }
+
+  count
+}
+
+pub fn Cluster.crash(edit self, unit: Unit) { @is_down[unit] = true }
+
+pub fn Cluster.restart(edit self, unit: Unit, now: Seconds) {
+  spec before = @controllers
+  @controllers[unit].restart(now)
+  @is_down[unit] = false
+  proof duties_stay_held(before, @controllers, unit)
+}
+
+// Sends one copy of what a controller has to tell a peer.
+pub fn Cluster.send(edit self, from: Unit, to: Unit, now: Seconds, arrives_at: Seconds) {
+  require not @is_down[from]
+
+  message = @controllers[from].message_to(to, now)
+  prove if message.status is :on_duty(duty) { holds(@controllers[from], duty) }
+  @in_flight.get_or_insert(arrives_at, []).push(message)
+}
+
+// Delivers the messages that arrive in this second, and ticks each controller that's up. Returns
+// what changed, in order.
+pub fn Cluster.advance(edit self, now: Seconds) -> List<(Unit, Change)> {
+  var changes = List<(Unit, Change)>()
+  arrivals = @in_flight.swap_remove(now) else []
+  for message in arrivals {
+    invariant are_backed(@controllers, arrivals)
+
+    if @is_down[message.to] { continue }
+    if @deliver(message, now) is some(change) { changes.push((message.to, change)) }
+  }
+
+  for unit in 0..@controllers.size {
+    if @is_down[unit] { continue }
+    if @tick(unit, now) is some(change) { changes.push((unit, change)) }
+  }
+
+  changes
+}
+
+fn Cluster.deliver(edit self, message: Message, now: Seconds) -> Change? {
+  proved require if message.status is :on_duty(duty) { is_held(@controllers, duty) }
+  claim every duty: Duty {
+    if is_held(old @controllers, duty) { is_held(@controllers, duty) }
+  }
+
+  spec before = @controllers
+  change = @controllers[message.to].receive(message, now)
+  proof duties_stay_held(before, @controllers, message.to)
+  change
+}
+
+fn Cluster.tick(edit self, unit: Unit, now: Seconds) -> Change? {
+  spec before = @controllers
+  change = @controllers[unit].tick(now)
+  proof duties_stay_held(before, @controllers, unit)
+  change
+}

@@ -1,0 +1,39 @@
+const policy = Policy { units: 3, need: 1, turn: 100, timeout: 10 }
+
+// Runs these seconds on a perfect network, and returns each change with its time.
+fn Cluster.run(edit self, from: Seconds, until: Seconds) -> List<(Seconds, Unit, Change)> {
+  var log = List<(Seconds, Unit, Change)>()
+  for now in from..until {
+    for (unit, change) in @advance(now) { log.push((now, unit, change)) }
+    for sender in 0..policy.units {
+      for receiver in 0..policy.units {
+        if sender != receiver and not @is_down[sender] { @send(sender, receiver, now, now + 1) }
+      }
+    }
+  }
+
+  log
+}
+
+test "a cluster settles, and hands over two seconds after a turn ends" {
+  var cluster = Cluster(policy)
+  expect cluster.run(0, 150) == [
+    (12, 1, :stood_down),
+    (12, 2, :stood_down),
+    (101, 1, :relieving(0)),
+    (102, 0, :relieved_by(1)),
+  ]
+  expect cluster.count_cooling() == 1
+}
+
+test "a crash leaves the room short until the silence is noticed" {
+  var cluster = Cluster(policy)
+  _ = cluster.run(0, 50)
+  cluster.crash(0)
+  expect cluster.run(50, 59) == [] and cluster.count_cooling() == 0
+  expect cluster.run(59, 80) == [(59, 1, :covering), (70, 1, :took_duty)]
+
+  cluster.restart(0, 80)
+  expect cluster.count_cooling() == 2
+  expect cluster.run(80, 100) == [(82, 0, :superseded_by(1)), (93, 0, :stood_down)]
+}
