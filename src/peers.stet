@@ -77,7 +77,7 @@ pub fn Peers.slot_of(self, unit: Unit, now: Seconds) -> Size? {
 }
 
 // Whether each of the room's slots has a reachable peer that says it's running there.
-pub fn Peers.fill_every_slot(self, need: Size, now: Seconds) -> Bool {
+pub fn Peers.fill_every_slot(self, need: Int, now: Seconds) -> Bool {
   claim if result { @count_on_duty(now) >= need }
 
   slots = List.filled_by(@peers.size, unit => @slot_of(unit, now))

@@ -11,7 +11,7 @@ pub type Seconds = Int
 pub const shortest_timeout = 3
 
 // The operator's settings, which are the same on every controller.
-pub data Policy { units: Size, need: Size, turn: Seconds, timeout: Seconds }
+pub data Policy { units: Int, need: Int, turn: Seconds, timeout: Seconds }
   where 1 <= need <= units and shortest_timeout <= timeout < turn
 
 // The room has one slot for each unit that must run. A duty is a unit's hold on one of them. Lost

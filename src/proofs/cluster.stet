@@ -17,7 +17,7 @@ proof fn duties_stay_held(before: [Controller], after: [Controller], unit: Int) 
   }
 }
 
-proof fn every_slot_is_filled(controllers: [Controller], need: Size) {
+proof fn every_slot_is_filled(controllers: [Controller], need: Int) {
   require every slot in 0..need { is_held(controllers, Duty { slot, term: 0, holder: 0 }) }
   claim controllers.count(controller => controller.duty() is not none) >= need
 
