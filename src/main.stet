@@ -1,8 +1,9 @@
 // The command, which reads its options, runs one simulation and prints the report as it goes.
 import cli
+import ./network { Faults, Percent }
 import ./protocol { Policy, shortest_timeout }
 import ./report
-import ./simulation { Simulation }
+import ./simulation { Scenario, Simulation }
 
 type Count = Int where it >= 1
 
@@ -16,6 +17,10 @@ data Options {
   turn: Length = 6h,      // how long a turn lasts
   timeout: Length = 15s,  // how long a peer may be silent before contact counts as lost
   length: Length = 24h,   // how much time to simulate
+  loss: Percent = 0,      // the percentage of messages that are lost
+  repeat: Percent = 0,    // the percentage of messages that arrive twice
+  delay: Length = 0s,     // each message is delayed by up to this long
+  seed: Int = 1,          // chooses the random faults
 }
   where need <= units, "--need is more than --units",
     timeout.seconds() >= shortest_timeout, "--timeout must be at least 3s",
@@ -23,14 +28,24 @@ data Options {
 
 Options is cli.Cli { length as "--for TIME" }
 
-fn Options.policy(self) -> Policy {
-  Policy { units: @units, need: @need, turn: @turn.seconds(), timeout: @timeout.seconds() }
+fn Options.scenario(self) -> Scenario {
+  Scenario {
+    policy: Policy {
+      units: @units,
+      need: @need,
+      turn: @turn.seconds(),
+      timeout: @timeout.seconds(),
+    },
+    faults: Faults { loss: @loss, repeat: @repeat, delay: @delay.seconds() },
+    seed: @seed,
+  }
 }
 
 fn main() -> u8 {
   options = cli.read<Options>("cooling") catch e { return cli.report(e) }
-  policy = options.policy()
-  var run = Simulation(policy)
+  scenario = options.scenario()
+  policy = scenario.policy
+  var run = Simulation(scenario)
 
   Console.print(report.heading(policy))
   for now in 0..options.length.seconds() {

@@ -30,6 +30,7 @@ test "a calm run reports each handover" with scenarios {
         unit 1 ran for 11m 1s
         unit 2 ran for 11m
         unit 3 ran for 10m 19s
+        5,760 messages: 0 lost, 0 delayed, 0 repeated
         3 handovers
         never short of cooling
       """,
@@ -43,10 +44,36 @@ test "a lone unit never rests" with scenarios {
       1 of 1 unit must run, in turns of 1m. All are cooling at the start.
       After 1h:
         unit 1 ran for 1h
+        0 messages: 0 lost, 0 delayed, 0 repeated
         0 handovers
         never short of cooling
       """,
   )
+}
+
+test "when every message is lost, every unit cools" with scenarios {
+  expect_output(
+    "--units 2 --need 1 --turn 1m --for 10m --loss 100",
+    """
+      1 of 2 units must run, in turns of 1m. All are cooling at the start.
+      After 10m:
+        unit 1 ran for 10m
+        unit 2 ran for 10m
+        1,200 messages: 1,200 lost, 0 delayed, 0 repeated
+        0 handovers
+        never short of cooling
+      """,
+  )
+}
+
+test "the seed decides the run" with scenarios {
+  scenarios.run(main, autostart: false, () => {
+    arguments = "--turn 2m --for 10m --loss 30 --repeat 20 --delay 4s --seed"
+    first = run_command("{arguments} 1").stdout
+    expect first.contains("HANDOVER")
+    expect run_command("{arguments} 1").stdout == first
+    expect run_command("{arguments} 2").stdout != first
+  })
 }
 
 table Refused | arguments: Str       | message: Str {

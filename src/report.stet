@@ -53,6 +53,11 @@ pub fn summary(simulation: Simulation) -> List<Text> {
     lines.push("  {name(unit)} ran for {length(controller.run_time)}")
   }
 
+  counts = simulation.network.counts
+  lines.push(
+    "  {counts.sent.with_noun("message", "messages")}: {counts.lost.with_commas()} lost, "
+      + "{counts.delayed.with_commas()} delayed, {counts.repeated.with_commas()} repeated"
+  )
   lines.push("  {totals.handovers.with_noun("handover", "handovers")}")
   lines.push(
     if totals.shortages == 0 {

@@ -1,7 +1,12 @@
 // Runs a cluster a second at a time, and watches the room from outside.
+import random
 import ./cluster { Cluster }
 import ./controller { Change }
+import ./network { Faults, Network }
 import ./protocol { Policy, Seconds, Unit }
+
+// The same scenario always gives the same run.
+pub data Scenario { policy: Policy, faults: Faults = Faults {}, seed: Int = 1 }
 
 pub type Event =
   | changed(Unit, Change)
@@ -19,12 +24,18 @@ type Shortage { began_at: Seconds, cooling: Int }
 
 pub type Simulation {
   pub readonly cluster: Cluster,
+  pub readonly network: Network,
   pub readonly now: Seconds = 0,
   pub readonly totals: Totals = Totals {},
   shortage: Shortage? = none,
 }
 
-pub fn Simulation.new(policy: Policy) -> Simulation { Simulation { cluster: Cluster(policy) } }
+pub fn Simulation.new(scenario: Scenario) -> Simulation {
+  Simulation {
+    cluster: Cluster(scenario.policy),
+    network: Network(scenario.faults, random.stream(scenario.seed, 0)),
+  }
+}
 
 // Simulates the second that begins at `now`, and returns what happened in it.
 pub fn Simulation.step(edit self) -> List<Event> {
@@ -62,7 +73,8 @@ fn Simulation.send_messages(edit self) {
   units = @cluster.policy.units
   for from in 0..units {
     for to in 0..units {
-      if from != to { @cluster.send(from, to, @now, arrives_at: @now + 1) }
+      if from == to { continue }
+      @network.carry(travel_time => @cluster.send(from, to, @now, arrives_at: @now + travel_time))
     }
   }
 }

@@ -12,3 +12,6 @@ expect_line '  never short of cooling'
 
 "$PROGRAM" --units 100 --need 40 --turn 20m --for 1h > out
 expect_line '  never short of cooling'
+
+"$PROGRAM" --units 6 --need 3 --turn 1h --for 7d --loss 50 --repeat 30 --delay 10s > out
+expect_line '  never short of cooling'
