@@ -1,14 +1,14 @@
 // The command, which reads its options, runs one simulation and prints the report as it goes.
 import cli
 import ./network { Faults, Percent }
+import ./outages { Outage, Plan, Span }
 import ./protocol { Policy, shortest_timeout }
 import ./report
 import ./simulation { Scenario, Simulation }
 
 type Count = Int where it >= 1
 
-type Length = Duration
-  where it >= 0s and it.micros() % 1_000_000 == 0, "must be whole seconds, and not negative"
+type Length = Duration where outages.is_whole_seconds(it), "must be whole seconds, and not negative"
 
 // Simulates cooling units that take turns, and reports each handover and each shortage of cooling.
 data Options {
@@ -20,13 +20,19 @@ data Options {
   loss: Percent = 0,      // the percentage of messages that are lost
   repeat: Percent = 0,    // the percentage of messages that arrive twice
   delay: Length = 0s,     // each message is delayed by up to this long
+  crash: List<Span>,      // crash these controllers for a while, as in 2@3h+20m
+  cut: List<Span>,        // cut these units off from the rest for a while, as in 1,2@3h+20m
   seed: Int = 1,          // chooses the random faults
 }
   where need <= units, "--need is more than --units",
     timeout.seconds() >= shortest_timeout, "--timeout must be at least 3s",
-    turn > timeout, "--turn must be longer than --timeout"
+    turn > timeout, "--turn must be longer than --timeout",
+    (crash + cut).all(span => span.units.all(unit => unit < units)),
+    "--crash or --cut names a unit that isn't there"
 
-Options is cli.Cli { length as "--for TIME" }
+Options is cli.Cli {
+  length as "--for TIME", crash as "--crash UNITS@AT+FOR", cut as "--cut UNITS@AT+FOR"
+}
 
 fn Options.scenario(self) -> Scenario {
   Scenario {
@@ -37,6 +43,10 @@ fn Options.scenario(self) -> Scenario {
       timeout: @timeout.seconds(),
     },
     faults: Faults { loss: @loss, repeat: @repeat, delay: @delay.seconds() },
+    plan: Plan {
+      outages: @crash.map(span => Outage { kind: :crash, span })
+        + @cut.map(span => Outage { kind: :cut, span }),
+    },
     seed: @seed,
   }
 }

@@ -16,6 +16,12 @@ pub type Network { faults: Faults, rng: random.Rng, pub readonly counts: Counts 
 
 pub fn Network.new(faults: Faults, rng: random.Rng) -> Network { Network { faults, rng } }
 
+// Counts a message that a cut keeps from being carried.
+pub fn Network.block(edit self) {
+  @counts.sent += 1
+  @counts.lost += 1
+}
+
 // Carries one message, and calls `arrive_after` for each copy that gets through. Each copy has its
 // own delay, so messages overtake each other.
 pub fn Network.carry(edit self, arrive_after: fn(Seconds)) {

@@ -5,6 +5,8 @@ import ./simulation { Event, Simulation }
 
 fn name(unit: Unit) -> Text { "unit {unit + 1}" }
 
+fn names(units: [Unit]) -> Text { units.map(unit => name(unit)).join(", ") }
+
 fn length(seconds: Seconds) -> Text {
   parts = [(seconds / 3600, "h"), (seconds / 60 % 60, "m"), (seconds % 60, "s")]
   text = parts.filter(part => part.0 > 0).map(part => "{part.0}{part.1}").join(" ")
@@ -27,6 +29,10 @@ pub fn heading(policy: Policy) -> Text {
 pub fn event_line(now: Seconds, event: Event, policy: Policy) -> Text {
   text = match event {
     :changed(unit, change) => describe_change(name(unit), change)
+    :crashed(unit) => "{name(unit)} crashes"
+    :returned(unit) => "{name(unit)} returns, and cools"
+    :cut_off(units) => "the network cuts off {names(units)}"
+    :reconnected(units) => "the network reconnects {names(units)}"
     :short(cooling) => "SHORT: {cooling} cooling, {policy.need} needed"
     :restored(after) => "cooling is restored, after {length(after)} short"
   }

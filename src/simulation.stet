@@ -3,13 +3,23 @@ import random
 import ./cluster { Cluster }
 import ./controller { Change }
 import ./network { Faults, Network }
+import ./outages { Outages, Plan }
 import ./protocol { Policy, Seconds, Unit }
 
 // The same scenario always gives the same run.
-pub data Scenario { policy: Policy, faults: Faults = Faults {}, seed: Int = 1 }
+pub data Scenario {
+  policy: Policy,
+  faults: Faults = Faults {},
+  plan: Plan = Plan {},
+  seed: Int = 1,
+}
 
 pub type Event =
   | changed(Unit, Change)
+  | crashed(Unit)
+  | returned(Unit)
+  | cut_off(List<Unit>)
+  | reconnected(List<Unit>)
   | short(cooling: Int)  // The room has become short, or the size of its shortage has changed.
   | restored(after: Seconds)
 
@@ -25,6 +35,7 @@ type Shortage { began_at: Seconds, cooling: Int }
 pub type Simulation {
   pub readonly cluster: Cluster,
   pub readonly network: Network,
+  pub readonly outages: Outages,
   pub readonly now: Seconds = 0,
   pub readonly totals: Totals = Totals {},
   shortage: Shortage? = none,
@@ -34,12 +45,13 @@ pub fn Simulation.new(scenario: Scenario) -> Simulation {
   Simulation {
     cluster: Cluster(scenario.policy),
     network: Network(scenario.faults, random.stream(scenario.seed, 0)),
+    outages: Outages(scenario.plan),
   }
 }
 
 // Simulates the second that begins at `now`, and returns what happened in it.
 pub fn Simulation.step(edit self) -> List<Event> {
-  var events = List<Event>()
+  var events = @apply_outages()
   for (unit, change) in @cluster.advance(@now) {
     if change is :relieved_by(_) { @totals.handovers += 1 }
     events.push(:changed(unit, change))
@@ -48,6 +60,28 @@ pub fn Simulation.step(edit self) -> List<Event> {
   if @watch_room(@cluster.count_cooling()) is some(event) { events.push(event) }
   @send_messages()
   @now += 1
+  events
+}
+
+fn Simulation.apply_outages(edit self) -> List<Event> {
+  var events = List<Event>()
+  turnover = @outages.advance(@now)
+  for outage in turnover.ended {
+    if outage.kind is :cut { events.push(:reconnected(outage.span.units)) }
+  }
+
+  for outage in turnover.begun {
+    if outage.kind is :cut { events.push(:cut_off(outage.span.units)) }
+  }
+
+  for unit in 0..@cluster.policy.units {
+    is_down = @outages.is_down(unit)
+    if is_down == @cluster.is_down[unit] { continue }
+
+    if is_down { @cluster.crash(unit) } else { @cluster.restart(unit, @now) }
+    events.push(if is_down { :crashed(unit) } else { :returned(unit) })
+  }
+
   events
 }
 
@@ -72,8 +106,14 @@ fn Simulation.watch_room(edit self, cooling: Int) -> Event? {
 fn Simulation.send_messages(edit self) {
   units = @cluster.policy.units
   for from in 0..units {
+    if @cluster.is_down[from] { continue }
     for to in 0..units {
       if from == to { continue }
+      if @outages.separates(from, to) {
+        @network.block()
+        continue
+      }
+
       @network.carry(travel_time => @cluster.send(from, to, @now, arrives_at: @now + travel_time))
     }
   }

@@ -1,0 +1,72 @@
+// When controllers are down and when the network is split, whether by plan or by chance.
+import time
+import ./protocol { Seconds, Unit }
+
+// A cut separates its units from all the others. They can still reach each other.
+pub type Kind = crash | cut
+
+// Some units, for a stretch of time. Its text is as in 1,2@3h+20m, with units numbered from 1.
+pub data Span { units: List<Unit>, from: Seconds, length: Seconds }
+
+Span is Shown {
+  fn text(self) -> Text {
+    "{@units.map(unit => "{unit + 1}").join(",")}@{@from}s+{@length}s"
+  }
+}
+
+pub Span is FromText {
+  misfit = "must be units, a start and a length in whole seconds, as in 1,2@3h+20m"
+
+  fn read(text: Str) -> Span? {
+    (numbers, times) = text.cut('@')
+    (from, length) = (try times).cut('+')
+    var units = List<Unit>()
+    for number in numbers.split(',') {
+      units.push_unique(try Unit.of(try number.parse_digits(10) - 1))
+    }
+
+    span = Span { units, from: try parse_seconds(from), length: try parse_seconds(try length) }
+    if span.length > 0 { span } else { none }
+  }
+}
+
+pub fn is_whole_seconds(length: Duration) -> Bool {
+  length >= 0s and length.micros() % 1_000_000 == 0
+}
+
+fn parse_seconds(text: Str) -> Seconds? {
+  length = try time.parse_duration(text)
+  if is_whole_seconds(length) { length.seconds() } else { none }
+}
+
+pub data Outage { kind: Kind, span: Span }
+
+pub data Plan { outages: List<Outage> = [] }
+
+// The outages as time passes. They may overlap, and a unit is down while any crash includes it.
+pub type Outages { plan: Plan, pub readonly active: List<Outage> = [] }
+
+pub fn Outages.new(plan: Plan) -> Outages { Outages { plan } }
+
+pub data Turnover { ended: List<Outage>, begun: List<Outage> }
+
+// Has to be called for each second in turn.
+pub fn Outages.advance(edit self, now: Seconds) -> Turnover {
+  ended = @active.filter(outage => outage.is_over(now))
+  begun = @plan.outages.filter(outage => outage.span.from == now)
+  @active.retain(outage => not outage.is_over(now))
+  @active.extend(begun)
+  Turnover { ended, begun }
+}
+
+fn Outage.is_over(self, now: Seconds) -> Bool { now - @span.from >= @span.length }
+
+pub fn Outages.is_down(self, unit: Unit) -> Bool {
+  @active.any(outage => outage.kind is :crash and outage.span.units.has(unit))
+}
+
+pub fn Outages.separates(self, a: Unit, b: Unit) -> Bool {
+  @active.any(
+    outage => outage.kind is :cut and outage.span.units.has(a) != outage.span.units.has(b)
+  )
+}

@@ -1,0 +1,32 @@
+expect Span.read("1,3@1h30m+20s") == Span { units: [0, 2], from: 5400, length: 20 }
+expect Span.read("2,2@0s+1d") == Span { units: [1], from: 0, length: 86_400 }
+
+test "a malformed span is refused" {
+  text = each("", "1", "1@1h", "@1h+1m", "0@1h+1m", "1,@1h+1m", "1@-1h+1m", "1@1h+0s", "1@1h+1.5s")
+  expect Span.read(text) is none
+}
+
+test "a span reads back from its text" (unit: u16, from: u32, length: u32) {
+  span = Span { units: [unit], from, length: Int(length) + 1 }
+  expect Span.read("{span}") == span
+}
+
+fn outage(kind: Kind, text: Str) -> Outage {
+  Outage { kind, span: Span.read(text) else panic("a test's span is malformed") }
+}
+
+test "a unit is down until the last of its overlapping crashes ends" {
+  var outages = Outages(Plan { outages: [outage(:crash, "1@3s+2s"), outage(:crash, "1@1s+3s")] })
+  for now in 0..7 {
+    _ = outages.advance(now)
+    expect outages.is_down(0) == (1 <= now < 5)
+    expect not outages.is_down(1) and not outages.separates(0, 1)
+  }
+}
+
+test "a cut separates its units from the rest, and not from each other" {
+  var outages = Outages(Plan { outages: [outage(:cut, "1,2@0s+1s")] })
+  _ = outages.advance(0)
+  expect outages.separates(0, 2) and outages.separates(3, 1)
+  expect not outages.separates(0, 1) and not outages.separates(2, 3) and not outages.is_down(0)
+}
