@@ -10,6 +10,9 @@ type Count = Int where it >= 1
 
 type Length = Duration where outages.is_whole_seconds(it), "must be whole seconds, and not negative"
 
+type Period = Duration
+  where it > 0s and outages.is_whole_seconds(it), "must be whole seconds, and at least 1s"
+
 // Simulates cooling units that take turns, and reports each handover and each shortage of cooling.
 data Options {
   units: Count = 4,       // how many units share the room
@@ -22,6 +25,9 @@ data Options {
   delay: Length = 0s,     // each message is delayed by up to this long
   crash: List<Span>,      // crash these controllers for a while, as in 2@3h+20m
   cut: List<Span>,        // cut these units off from the rest for a while, as in 1,2@3h+20m
+  crash_every: Period?,   // crash a random controller this often, on average
+  cut_every: Period?,     // split the network at random this often, on average
+  outage: Period = 30m,   // a random crash or cut lasts up to this long
   seed: Int = 1,          // chooses the random faults
 }
   where need <= units, "--need is more than --units",
@@ -46,6 +52,9 @@ fn Options.scenario(self) -> Scenario {
     plan: Plan {
       outages: @crash.map(span => Outage { kind: :crash, span })
         + @cut.map(span => Outage { kind: :cut, span }),
+      crash_every: @crash_every?.seconds(),
+      cut_every: @cut_every?.seconds(),
+      longest: @outage.seconds(),
     },
     seed: @seed,
   }

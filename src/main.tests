@@ -144,6 +144,13 @@ test "a shortage that outlasts the run is counted" with scenarios {
   )
 }
 
+test "random crashes and cuts are reported" with scenarios {
+  scenarios.run(main, autostart: false, () => {
+    report = run_command("--for 30m --crash-every 3m --cut-every 3m --outage 1m").stdout
+    for words in ["crashes", "returns", "cuts off", "reconnects"] { expect report.contains(words) }
+  })
+}
+
 test "the seed decides the run" with scenarios {
   scenarios.run(main, autostart: false, () => {
     arguments = "--turn 2m --for 10m --loss 30 --repeat 20 --delay 4s --seed"
@@ -160,6 +167,7 @@ table Refused | arguments: Str       | message: Str {
   hasty       | "--timeout 2s"       | "--timeout must be at least 3s"
   short_turn  | "--turn 15s"         | "--turn must be longer than --timeout"
   stranger    | "--cut 5@1m+1m"      | "--crash or --cut names a unit that isn't there"
+  constant    | "--crash-every 0s"   | "--crash-every: must be whole seconds, and at least 1s"
   fraction    | "--for 1.5s"         | "--for: must be whole seconds, and not negative"
 }
 

@@ -1,4 +1,5 @@
 // When controllers are down and when the network is split, whether by plan or by chance.
+import random
 import time
 import ./protocol { Seconds, Unit }
 
@@ -41,22 +42,44 @@ fn parse_seconds(text: Str) -> Seconds? {
 
 pub data Outage { kind: Kind, span: Span }
 
-pub data Plan { outages: List<Outage> = [] }
+pub data Plan {
+  outages: List<Outage> = [],
+  crash_every: Seconds? = none,  // the average time between random crashes, in the whole cluster
+  cut_every: Seconds? = none,
+  longest: Seconds = 1,  // of the random outages
+}
 
 // The outages as time passes. They may overlap, and a unit is down while any crash includes it.
-pub type Outages { plan: Plan, pub readonly active: List<Outage> = [] }
+pub type Outages { plan: Plan, units: Int, rng: random.Rng, pub readonly active: List<Outage> = [] }
 
-pub fn Outages.new(plan: Plan) -> Outages { Outages { plan } }
+pub fn Outages.new(plan: Plan, units: Int, rng: random.Rng) -> Outages {
+  Outages { plan, units, rng }
+}
 
 pub data Turnover { ended: List<Outage>, begun: List<Outage> }
 
 // Has to be called for each second in turn.
 pub fn Outages.advance(edit self, now: Seconds) -> Turnover {
   ended = @active.filter(outage => outage.is_over(now))
-  begun = @plan.outages.filter(outage => outage.span.from == now)
+  var begun = @plan.outages.filter(outage => outage.span.from == now)
+  if @strikes(@plan.crash_every) { begun.push(@draw(:crash, 1, now)) }
+  if @units > 1 and @strikes(@plan.cut_every) {
+    size = @rng.between(1, @units / 2)
+    begun.push(@draw(:cut, size, now))
+  }
+
   @active.retain(outage => not outage.is_over(now))
   @active.extend(begun)
   Turnover { ended, begun }
+}
+
+fn Outages.strikes(edit self, average_gap: Seconds?) -> Bool {
+  average_gap is some(gap) and @rng.below(gap) == 0
+}
+
+fn Outages.draw(edit self, kind: Kind, size: Size, now: Seconds) -> Outage {
+  units = @rng.sample(List.filled_by(@units, unit => Unit(unit)), size).sorted()
+  Outage { kind, span: Span { units, from: now, length: @rng.between(1, @plan.longest) } }
 }
 
 fn Outage.is_over(self, now: Seconds) -> Bool { now - @span.from >= @span.length }

@@ -16,7 +16,11 @@ fn outage(kind: Kind, text: Str) -> Outage {
 }
 
 test "a unit is down until the last of its overlapping crashes ends" {
-  var outages = Outages(Plan { outages: [outage(:crash, "1@3s+2s"), outage(:crash, "1@1s+3s")] })
+  var outages = Outages(
+    Plan { outages: [outage(:crash, "1@3s+2s"), outage(:crash, "1@1s+3s")] },
+    4,
+    random.new(1),
+  )
   for now in 0..7 {
     _ = outages.advance(now)
     expect outages.is_down(0) == (1 <= now < 5)
@@ -25,8 +29,26 @@ test "a unit is down until the last of its overlapping crashes ends" {
 }
 
 test "a cut separates its units from the rest, and not from each other" {
-  var outages = Outages(Plan { outages: [outage(:cut, "1,2@0s+1s")] })
+  var outages = Outages(Plan { outages: [outage(:cut, "1,2@0s+1s")] }, 4, random.new(1))
   _ = outages.advance(0)
   expect outages.separates(0, 2) and outages.separates(3, 1)
   expect not outages.separates(0, 1) and not outages.separates(2, 3) and not outages.is_down(0)
+}
+
+test "random outages come as often as was asked, and reach every unit" {
+  var outages = Outages(Plan { crash_every: 100, cut_every: 50, longest: 3 }, 4, random.new(1))
+  var begun = List<Outage>()
+  for now in 0..20_000 { begun.extend(outages.advance(now).begun) }
+
+  crashes = begun.filter(outage => outage.kind is :crash)
+  cuts = begun.filter(outage => outage.kind is :cut)
+  expect 160 < crashes.size < 240 and 340 < cuts.size < 460
+  expect Set.of(crashes.map(outage => outage.span.units)).size == 4
+  expect Set.of(cuts.map(outage => outage.span.units)).size == 4 + 6  // singly, and in pairs
+  expect Set.of(begun.map(outage => outage.span.length)) == Set.of([1, 2, 3])
+}
+
+test "a lone unit has no network to cut" {
+  var outages = Outages(Plan { cut_every: 1 }, 1, random.new(1))
+  expect outages.advance(0).begun == []
 }

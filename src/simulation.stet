@@ -45,7 +45,7 @@ pub fn Simulation.new(scenario: Scenario) -> Simulation {
   Simulation {
     cluster: Cluster(scenario.policy),
     network: Network(scenario.faults, random.stream(scenario.seed, 0)),
-    outages: Outages(scenario.plan),
+    outages: Outages(scenario.plan, scenario.policy.units, random.stream(scenario.seed, 1)),
   }
 }
 
