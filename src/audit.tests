@@ -1,0 +1,191 @@
+// Puts a cluster through random trouble, including one-way links that the command can't make, and
+// judges it from outside: by what the units really do, and not by what their controllers believe.
+import random
+import ./cluster { Cluster }
+import ./controller { Change }
+import ./protocol { Policy, Seconds, Unit }
+
+type Trouble {
+  seed: u32,
+  units: Units,
+  spares: Spares,
+  timeout: Timeout,
+  turn_in_timeouts: Timeouts,
+  loss: Loss,
+  delay: Delay,
+  has_crashes: Bool,
+  has_cuts: Bool,
+}
+
+type Units = Int where 2 <= it <= 6
+type Spares = Int where 0 <= it <= 5
+type Timeout = Int where 3 <= it <= 10
+type Timeouts = Int where 1 <= it <= 5
+type Loss = Int where 0 <= it <= 50
+type Delay = Int where 0 <= it <= 4
+
+// What the auditor has seen of one unit.
+type Record {
+  started_for: Unit? = none,  // whom it started for, until that unit rests
+  started_at: Seconds = 0,
+  rested_at: Seconds = 0,
+  arrivals: Set<Seconds> = Set(),
+}
+
+type Audit {
+  cluster: Cluster,
+  records: List<Record>,
+  cut_links: Set<(Int, Int)> = Set(),
+  rng: random.Rng,
+  now: Seconds = 0,
+  crashed_at: Seconds? = none,
+}
+
+fn Audit.new(trouble: Trouble) -> Audit {
+  policy = Policy {
+    units: trouble.units,
+    need: trouble.units - trouble.spares % trouble.units,
+    turn: trouble.timeout * trouble.turn_in_timeouts + 1,
+    timeout: trouble.timeout,
+  }
+
+  Audit {
+    cluster: Cluster(policy),
+    records: List.filled(policy.units, Record {}),
+    rng: random.new(trouble.seed),
+  }
+}
+
+// Now and then a unit crashes or returns, a link flips, or a unit's cable is pulled or put back.
+fn Audit.make_trouble(edit self, trouble: Trouble) {
+  unit = @rng.below(trouble.units)
+  if @cluster.is_down[unit] {
+    if @rng.below(5) == 0 { @cluster.restart(unit, @now) }
+  } else if trouble.has_crashes and @rng.below(30) == 0 {
+    @cluster.crash(unit)
+    @crashed_at = @now
+  }
+
+  if not trouble.has_cuts { return }
+
+  other = @rng.below(trouble.units)
+  match @rng.below(60) {
+    0..=5 => _ = @cut_links.add((unit, other))
+    6 => for peer in 0..trouble.units { @cut_links.extend([(unit, peer), (peer, unit)]) }
+    7..=14 => @cut_links.retain(link => link.0 != unit and link.1 != unit)
+    else => {}
+  }
+}
+
+// Runs one second, checks every rule and returns what changed.
+fn Audit.step(edit self, loss: Int, delay: Seconds) -> List<(Unit, Change)> {
+  changes = @cluster.advance(@now)
+  for (unit, change) in changes { @check_change(unit, change) }
+  @check_room()
+
+  units = @cluster.policy.units
+  for from in 0..units {
+    for to in 0..units {
+      if from == to or @cluster.is_down[from] or @cut_links.has((from, to)) { continue }
+      if @rng.below(100) >= loss { @send(from, to, delay) }
+
+      // A repeat may turn up whole turns later.
+      if delay > 0 and @rng.below(5) == 0 { @send(from, to, 3 * @cluster.policy.turn) }
+    }
+  }
+
+  @now += 1
+  changes
+}
+
+fn Audit.send(edit self, from: Unit, to: Unit, delay: Seconds) {
+  arrives_at = @now + 1 + @rng.between(0, delay)
+  @cluster.send(from, to, @now, arrives_at)
+  @records[to].arrivals.add(arrives_at)
+}
+
+fn Audit.check_change(edit self, unit: Unit, change: Change) {
+  match change {
+    :relieving(other) => {
+      @records[unit].started_for = other
+      @records[unit].started_at = @now
+    }
+    :relieved_by(replacement) => {
+      // The replacement started for this unit, lately, and hasn't relieved another or rested since.
+      expect @records[replacement].started_for.take() == unit
+      expect @now - @records[replacement].started_at <= @cluster.policy.timeout
+      expect @cluster.controllers[replacement].is_cooling()
+      @records[unit].rested_at = @now
+    }
+    :stood_down => @records[unit].rested_at = @now
+    :lost_contact | :covering | :took_duty | :superseded_by(_) => {}
+  }
+}
+
+fn Audit.is_resting(self, unit: Unit) -> Bool {
+  not @cluster.is_down[unit] and not @cluster.is_cooling(unit)
+}
+
+fn Audit.check_room(self) {
+  policy = @cluster.policy
+  for unit, record in @records {
+    if not @is_resting(unit) { continue }
+
+    // A unit that rests has had a message within the timeout.
+    expect List.filled_by(policy.timeout, ago => @now - ago).any(at => record.arrivals.has(at))
+
+    // Nobody rests in a room that's short, except for two timeouts after a crash. It takes the
+    // second when a replacement crashes with its confirmation on the way.
+    if @cluster.count_cooling() < policy.need {
+      expect @crashed_at is some(at) and @now - at <= 2 * policy.timeout
+    }
+  }
+}
+
+fn Audit.endure(edit self, trouble: Trouble, length: Seconds) {
+  for _ in 0..length {
+    @make_trouble(trouble)
+    _ = @step(trouble.loss, trouble.delay)
+  }
+}
+
+test "the rules hold through any trouble" (trouble: Trouble) {
+  var audit = Audit(trouble)
+  audit.endure(trouble, 600)
+}
+
+test "when trouble ends, extras stand down and turns go to the least worn" (trouble: Trouble) {
+  var audit = Audit(trouble)
+  policy = audit.cluster.policy
+  audit.endure(trouble, 150)
+
+  audit.cut_links.clear()
+  for unit in 0..policy.units {
+    if audit.cluster.is_down[unit] { audit.cluster.restart(unit, audit.now) }
+  }
+
+  for _ in 0..(5 * policy.timeout + 10) { _ = audit.step(loss: 0, delay: 0) }
+
+  var handovers = 0
+  for _ in 0..(2 * policy.turn + 5) {
+    before = audit.cluster.controllers.map(controller => controller.run_time)
+    changes = audit.step(loss: 0, delay: 0)
+    for (unit, change) in changes {
+      expect change is :relieving(_) | :relieved_by(_)
+      if change is :relieved_by(_) { handovers += 1 }
+      if change is not :relieving(_) { continue }
+
+      // It takes two seconds for word of a resting unit to go round and a request to come back.
+      for other, record in audit.records {
+        if audit.is_resting(other) and audit.now - record.rested_at > 2 {
+          expect before[unit] <= before[other]
+        }
+      }
+    }
+
+    relieving = changes.count(change => change.1 is :relieving(_))
+    expect audit.cluster.count_cooling() == policy.need + relieving
+  }
+
+  expect (handovers > 0) == (policy.need < policy.units)
+}

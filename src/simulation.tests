@@ -1,0 +1,62 @@
+// Works out who is cooling from the reported events alone, so that one that's missing shows up.
+test "the events tell the whole run, and the totals agree with them" (seed: u32, spares: Bool) {
+  policy = Policy { units: 4, need: if spares { 2 } else { 3 }, turn: 30, timeout: 6 }
+  var run = Simulation(Scenario {
+    policy,
+    faults: Faults { loss: 15, repeat: 20, delay: 1 },
+    plan: Plan { crash_every: 80, cut_every: 80, longest: 40 },
+    seed,
+  })
+
+  var cooling = Set.of([0, 1, 2, 3]), run_times = [0; 4], handovers = 0
+  var reported_short: Int? = none, timeline = ""
+  for _ in 0..400 {
+    for event in run.step() {
+      match event {
+        :changed(unit, :relieving(_) | :lost_contact | :covering) | :returned(unit) => {
+          expect not cooling.has(unit)
+          cooling.add(unit)
+        }
+        :changed(unit, :relieved_by(_) | :stood_down) => {
+          expect cooling.has(unit)
+          cooling.retain(other => other != unit)
+        }
+        :changed(unit, :took_duty | :superseded_by(_)) => expect cooling.has(unit)
+        :crashed(unit) => cooling.retain(other => other != unit)
+        :short(count) => reported_short = count
+        :restored(after) => {
+          expect after == timeline.words().last()?.size
+          reported_short = none
+        }
+        :cut_off(_) | :reconnected(_) => {}
+      }
+
+      if event is :changed(_, :relieved_by(_)) { handovers += 1 }
+    }
+
+    for unit in 0..4 { expect cooling.has(unit) == run.cluster.is_cooling(unit) }
+    for unit in cooling { run_times[unit] += 1 }
+    expect reported_short == if cooling.size < policy.need { cooling.size } else { none }
+    timeline.add(if cooling.size < policy.need { "!" } else { " " })
+  }
+
+  shortages = timeline.words().map(word => word.size)
+  expect run.totals == Totals {
+    handovers,
+    shortages: shortages.size,
+    time_short: shortages.sum(),
+    longest_shortage: shortages.max() else 0,
+  }
+
+  expect run.cluster.controllers.map(controller => controller.run_time) == run_times
+}
+
+test "a month of turns wears the units evenly" {
+  // Each second stands for an hour.
+  need = each(1..5)
+  var run = Simulation(Scenario { policy: Policy { units: 5, need, turn: 24, timeout: 3 } })
+  for _ in 0..(30 * 24) { _ = run.step() }
+
+  run_times = run.cluster.controllers.map(controller => controller.run_time).sorted()
+  expect run_times[4] - run_times[0] <= 24 + 3
+}
