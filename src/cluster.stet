@@ -12,7 +12,7 @@ pub type Cluster {
   pub readonly is_down: List<Bool>,
   in_flight: Map<Seconds, List<Message>> = Map(),  // by time of arrival
 }
-  claim @is_down.size == @controllers.size
+  claim @is_down.size == @controllers.size == @policy.units
 
   // A unit gives up a duty only for a newer one in its slot, so the newest is always held.
   claim every slot in 0..@policy.need { is_held(@controllers, Duty { slot, term: 0, holder: 0 }) }

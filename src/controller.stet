@@ -127,6 +127,8 @@ pub fn Controller.receive(edit self, message: Message, now: Seconds) -> Change? 
     not (old self).is_cooling() and message.requests == request and request.to == @unit
   }
 
+  claim @requests() is none or @requests() == (old self).requests()
+
   // A duty is given up only for a newer one in the same slot.
   claim if (old self).duty() is some(had) and @duty() != had {
     message.status is :on_duty(newer) and newer.supersedes(had)
@@ -187,6 +189,11 @@ pub fn Controller.tick(edit self, now: Seconds) -> Change? {
       and request.from == @unit
       and request.asked_at == now
       and @peers.least_worn_standby(now) == request.to
+  }
+
+  // Nor does a unit run on without asking, if there's anyone to ask.
+  claim if (old @role) is :on_duty(turn) and now >= turn.ends_at {
+    @requests() is not none or @peers.least_worn_standby(now) is none
   }
 
   change = match @role {

@@ -32,6 +32,13 @@ pub fn Peers.hear(edit self, message: Message, now: Seconds) -> Bool {
     == ((message.echo is some(echo) and now - @timeout <= echo <= now)
       and not ((old self).echo_for(message.from) is some(last) and message.sent_at <= last))
 
+  claim if result {
+    @report(message.from, now) is some(report)
+      and report.status == message.status
+      and report.run_time == message.run_time
+      and message.echo == report.echo
+  }
+
   // A stale message makes nobody reachable, and keeps nobody so.
   claim result or every unit in 0..@peers.size { @peers[unit].report == old @peers[unit].report }
 
@@ -56,6 +63,12 @@ pub fn Peers.echo_for(self, unit: Unit) -> Seconds? { @peers[unit].last_sent_at 
 
 // Returns a peer's latest report, or none if it's out of contact.
 pub fn Peers.report(self, unit: Unit, now: Seconds) -> Report? {
+  claim if @peers[unit].report is some(report) and 0 <= now - report.echo <= @timeout {
+    result == report
+  } else {
+    result is none
+  }
+
   report = try @peers[unit].report
   if @is_recent(report.echo, now) { report } else { none }
 }

@@ -15,3 +15,8 @@ expect_line '  never short of cooling'
 
 "$PROGRAM" --units 6 --need 3 --turn 1h --for 7d --loss 50 --repeat 30 --delay 10s > out
 expect_line '  never short of cooling'
+
+# With every kind of fault at once, the summary agrees with the lines above it.
+"$PROGRAM" --units 8 --need 3 --for 7d --loss 10 --delay 2s --crash-every 1h --cut-every 1h > out
+expect_line "  $(grep -c HANDOVER out) handovers"
+grep -q "short of cooling $(grep -c 'cooling is restored' out) times" out
