@@ -19,3 +19,21 @@
 5. A unit that loses contact with its peers starts cooling.
 6. When a turn ends, the job goes to the reachable standby unit with the fewest running hours.
 7. A run reports every handover, and every second that the room was short of cooling.
+
+## Other rules that a user would notice
+- The lowest numbers take the first turns, which are shortened so that handovers are spread evenly.
+- Units with no duty cool at the start, and after a crash, until they hear that they aren't needed.
+- A tie in running hours goes to the lowest number. Time spent cooling as an extra counts as well.
+- A unit with no standby in reach runs on past its turn.
+- Units whose turns end together all ask the same standby, so they're relieved one after another, a
+  few seconds apart.
+- A confirmation is stale unless it answers the unit's latest request within a timeout of the asking.
+- A relieved unit cools on as an extra if its confirmation was stale or another running unit is
+  silent. The report says who has its job, and doesn't count that as a handover.
+- A unit that covers for a silent one takes over its duty after a second timeout, and starts a full
+  turn. The silent unit becomes extra when it's back. If it's heard sooner, it keeps its duty.
+- A replacement may crash with its confirmation on the way. Nobody can tell, so the old unit rests,
+  and the room is short until the silence is noticed.
+- Running hours, the duty and the end of its turn survive a crash, and the clock keeps going.
+- A cut stops the messages that are sent during it, which count as lost. Those on their way arrive.
+- A run exits with 0 even if the room was short, and with 2 for a wrong option.
