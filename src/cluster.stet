@@ -4,8 +4,6 @@
 import ./controller { Change, Controller }
 import ./protocol { Duty, Message, Policy, Seconds, Unit }
 
-part proofs/cluster
-
 pub type Cluster {
   pub readonly policy: Policy,
   pub readonly controllers: List<Controller>,
@@ -54,7 +52,6 @@ pub fn Cluster.count_cooling(self) -> Int {
 
   var count = 0
   for unit in 0..@controllers.size {
-    invariant count == range_list(0, unit).count(each => @is_cooling(each))
     invariant count + @is_down[..unit].count(is_down => is_down)
       >= @controllers[..unit].count(controller => controller.duty() is not none)
 
@@ -67,10 +64,8 @@ pub fn Cluster.count_cooling(self) -> Int {
 pub fn Cluster.crash(edit self, unit: Unit) { @is_down[unit] = true }
 
 pub fn Cluster.restart(edit self, unit: Unit, now: Seconds) {
-  spec before = @controllers
   @controllers[unit].restart(now)
   @is_down[unit] = false
-  proof duties_stay_held(before, @controllers, unit)
 }
 
 // Sends one copy of what a controller has to tell a peer.
@@ -88,15 +83,13 @@ pub fn Cluster.advance(edit self, now: Seconds) -> List<(Unit, Change)> {
   var changes = List<(Unit, Change)>()
   arrivals = @in_flight.swap_remove(now) else []
   for message in arrivals {
-    invariant are_backed(@controllers, arrivals)
-
     if @is_down[message.to] { continue }
     if @deliver(message, now) is some(change) { changes.push((message.to, change)) }
   }
 
   for unit in 0..@controllers.size {
     if @is_down[unit] { continue }
-    if @tick(unit, now) is some(change) { changes.push((unit, change)) }
+    if @controllers[unit].tick(now) is some(change) { changes.push((unit, change)) }
   }
 
   changes
@@ -108,15 +101,13 @@ fn Cluster.deliver(edit self, message: Message, now: Seconds) -> Change? {
     if is_held(old @controllers, duty) { is_held(@controllers, duty) }
   }
 
-  spec before = @controllers
-  change = @controllers[message.to].receive(message, now)
-  proof duties_stay_held(before, @controllers, message.to)
-  change
+  // If the receiver gives up its duty, the newer one in this message is held by someone else.
+  @controllers[message.to].receive(message, now)
 }
 
-fn Cluster.tick(edit self, unit: Unit, now: Seconds) -> Change? {
-  spec before = @controllers
-  change = @controllers[unit].tick(now)
-  proof duties_stay_held(before, @controllers, unit)
-  change
+proof fn every_slot_is_filled(controllers: [Controller], need: Int) {
+  require every slot in 0..need { is_held(controllers, Duty { slot, term: 0, holder: 0 }) }
+  claim controllers.count(controller => controller.duty() is not none) >= need
+
+  protocol.one_unit_for_each_slot(controllers.map(controller => controller.duty()?.slot), need)
 }

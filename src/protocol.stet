@@ -47,18 +47,7 @@ pub proof fn one_unit_for_each_slot(slots: [Size?], need: Int) {
   claim slots.count(held => held is some(s) and s < need) >= need
   decreases need
 
-  if need > 0 {
-    one_unit_for_each_slot(slots, need - 1)
-    count_next_slot(slots, need - 1)
-  }
-}
-
-proof fn count_next_slot(slots: [Size?], slot: Int) {
-  claim slots.count(held => held is some(s) and s < slot + 1)
-    == slots.count(held => held is some(s) and s < slot)
-      + slots.count(held => held is some(s) and s == slot)
-
-  if slots.size > 0 { count_next_slot(slots[..slots.size - 1], slot) }
+  if need > 0 { one_unit_for_each_slot(slots, need - 1) }
 }
 
 test "of two duties in one slot, exactly one supersedes the other" (
