@@ -67,8 +67,8 @@ the simulator. NOTES.md has the decisions that the spec left open.
 - A unit takes on a request only as it starts from standby, so it confirms one for each start.
 - A repeated, overtaken or late message doesn't count as contact. A unit with no peer in contact is
   cooling after its next tick, and so is one that has just restarted.
-- A unit asks for relief once its turn is over, and not before. It asks the unit with the fewest
-  running hours, of those in contact that last said they were on standby.
+- A unit asks for relief once its turn is over, if there's anyone to ask, and not before. It asks the
+  unit with the fewest running hours, of those in contact that last said they were on standby.
 
 ## What's only tested
 An auditor puts clusters through random crashes, one-way cuts, losses, delays and repeats, and

@@ -38,8 +38,8 @@ pub type Controller {
 }
 
 // Nobody has run yet, so the lowest numbers take the first turns. Those are staggered, or the units
-// would all ask for the same replacement at once, turn after turn. The others
-// cool until they hear that they aren't needed.
+// would all ask for the same replacement at once, turn after turn. The others cool until they hear
+// that they aren't needed.
 pub fn Controller.new(unit: Unit, policy: Policy, now: Seconds) -> Controller {
   role: Role = if unit < policy.need {
     ends_at = now + policy.turn - policy.turn / policy.need * (policy.need - 1 - unit)
