@@ -66,6 +66,39 @@ test "when every message is lost, every unit cools" with scenarios {
   )
 }
 
+test "when every message comes twice, a handover still happens once" with scenarios {
+  expect_output(
+    "--units 2 --need 1 --turn 1m --for 100s --repeat 100",
+    """
+      1 of 2 units must run, in turns of 1m. All are cooling at the start.
+      00:00:17  unit 2 was extra, and stands down
+      00:01:01  unit 2 starts, to relieve unit 1
+      00:01:02  HANDOVER: unit 1 rests, relieved by unit 2
+      After 1m 40s:
+        unit 1 ran for 1m 2s
+        unit 2 ran for 56s
+        200 messages: 0 lost, 0 delayed, 200 repeated
+        1 handover
+        never short of cooling
+      """,
+  )
+}
+
+test "when every message is too late, every unit cools" with scenarios {
+  expect_output(
+    "--units 2 --need 1 --turn 1m --for 100s --delay 1h",
+    """
+      1 of 2 units must run, in turns of 1m. All are cooling at the start.
+      After 1m 40s:
+        unit 1 ran for 1m 40s
+        unit 2 ran for 1m 40s
+        200 messages: 0 lost, 200 delayed, 0 repeated
+        0 handovers
+        never short of cooling
+      """,
+  )
+}
+
 test "a crash is covered, and a unit that is cut off cools" with scenarios {
   expect_output(
     "--units 3 --need 1 --turn 10m --for 15m --crash 1@2m+3m --cut 3@7m+1m",
@@ -159,6 +192,27 @@ test "the seed decides the run" with scenarios {
     expect run_command("{arguments} 1").stdout == first
     expect run_command("{arguments} 2").stdout != first
   })
+}
+
+// No two of the values are the same, so that none can stand in for another.
+test "every option reaches the simulation" {
+  arguments = "--units 7 --need 3 --turn 2m --timeout 9s --loss 11 --repeat 13 --delay 4s "
+    + "--crash 2@5s+6s --cut 5,6@8s+10s --crash-every 17s --cut-every 19s --outage 23s --seed 29"
+
+  expect cli.parse<Options>("cooling", arguments.words().list()).scenario() == Scenario {
+    policy: Policy { units: 7, need: 3, turn: 120, timeout: 9 },
+    faults: Faults { loss: 11, repeat: 13, delay: 4 },
+    plan: Plan {
+      outages: [
+        Outage { kind: :crash, span: Span { units: [1], from: 5, length: 6 } },
+        Outage { kind: :cut, span: Span { units: [4, 5], from: 8, length: 10 } },
+      ],
+      crash_every: 17,
+      cut_every: 19,
+      longest: 23,
+    },
+    seed: 29,
+  }
 }
 
 table Refused | arguments: Str       | message: Str {

@@ -51,6 +51,33 @@ test "the events tell the whole run, and the totals agree with them" (seed: u32,
   expect run.cluster.controllers.map(controller => controller.run_time) == run_times
 }
 
+// A second network with the same seed says when each copy is due. A controller echoes the latest
+// message that it has had from a peer, which shows when they really arrive.
+test "each copy of a message arrives when the network says, and no lost one does" (seed: u32) {
+  faults = Faults { loss: 30, repeat: 40, delay: 5 }
+  policy = Policy { units: 3, need: 1, turn: 30, timeout: 12 }
+  var run = Simulation(Scenario { policy, faults, seed }), twin = copy run.network
+  var copies = List<Delivery>()
+  for now in 0..60 {
+    _ = run.step()
+    for from in 0..3 {
+      for to in 0..3 {
+        if from == to { continue }
+
+        arrived = copies.filter(it => it.from == from and it.to == to and it.arrives_at <= now)
+        expect run.cluster.controllers[to].message_to(from, now).echo
+          == arrived.map(it => it.sent_at).max()
+
+        twin.carry(time => copies.push(Delivery { from, to, sent_at: now, arrives_at: now + time }))
+      }
+    }
+  }
+
+  expect run.network.counts == twin.counts
+}
+
+type Delivery { from: Unit, to: Unit, sent_at: Seconds, arrives_at: Seconds }
+
 test "a month of turns wears the units evenly" {
   // Each second stands for an hour.
   need = each(1..5)
