@@ -12,16 +12,24 @@ type Peer { last_sent_at: Seconds? = none, report: Report? = none }
 
 // Silence is timed for each slot too, so that a slot doesn't look vacant in mid-handover, when the
 // old unit's message has come and the new one's hasn't.
-type Slot { latest_term: Int = 0, filled_at: Seconds }
+pub data Slot { latest_term: Int = 0, filled_at: Seconds }
 
-pub type Peers { timeout: Seconds, peers: List<Peer>, slots: List<Slot> }
+pub type Peers { timeout: Seconds, peers: List<Peer>, pub readonly slots: List<Slot> }
 
 pub fn Peers.new(policy: Policy, now: Seconds) -> Peers {
+  claim result.fits(policy) and result.is_alone(now)
+  claim every slot in result.slots { slot.filled_at == now }
+
   Peers {
     timeout: policy.timeout,
     peers: List.filled(policy.units, Peer {}),
     slots: List.filled(policy.need, Slot { filled_at: now }),
   }
+}
+
+// Whether this covers the whole cluster, and times silence as the operator asked.
+pub spec fn Peers.fits(self, policy: Policy) -> Bool {
+  @timeout == policy.timeout and @peers.size == policy.units and @slots.size == policy.need
 }
 
 fn Peers.is_recent(self, time: Seconds, now: Seconds) -> Bool { now - @timeout <= time <= now }
@@ -39,8 +47,33 @@ pub fn Peers.hear(edit self, message: Message, now: Seconds) -> Bool {
       and message.echo == report.echo
   }
 
-  // A stale message makes nobody reachable, and keeps nobody so.
-  claim result or every unit in 0..@peers.size { @peers[unit].report == old @peers[unit].report }
+  // A stale message makes nobody reachable, and keeps nobody so. A fresh one speaks only for its
+  // sender.
+  claim every unit in 0..@peers.size {
+    (result and unit == message.from) or @peers[unit].report == old @peers[unit].report
+  }
+
+  // The latest message from a peer is remembered, so that it and all before it are stale.
+  claim every unit in 0..@peers.size {
+    last = (old self).echo_for(unit)
+    @echo_for(unit)
+      == if unit == message.from { max(last else message.sent_at, message.sent_at) } else { last }
+  }
+
+  // Only fresh word from a unit that's running in a slot counts for that slot, and word from an
+  // older holder never sets it back.
+  claim every at, slot in @slots {
+    had = old @slots[at]
+    if result
+        and message.status is :on_duty(duty)
+        and duty.slot == at
+        and message.echo is some(echo) {
+      slot.latest_term == max(had.latest_term, duty.term)
+        and slot.filled_at == max(had.filled_at, echo)
+    } else {
+      slot == had
+    }
+  }
 
   if @echo_for(message.from) is some(last) and message.sent_at <= last { return false }
 
@@ -85,6 +118,12 @@ pub fn Peers.is_alone(self, now: Seconds) -> Bool {
 
 // Returns the slot that a reachable peer says it's running in.
 pub fn Peers.slot_of(self, unit: Unit, now: Seconds) -> Size? {
+  claim if @report(unit, now) is some(said) and said.status is :on_duty(duty) {
+    result == duty.slot
+  } else {
+    result is none
+  }
+
   report = try @report(unit, now)
   if report.status is :on_duty(duty) { duty.slot } else { none }
 }
@@ -110,6 +149,12 @@ pub spec fn Peers.count_on_duty(self, now: Seconds) -> Int {
 
 // Returns the running time of a peer that's reachable and on standby.
 pub fn Peers.standby_run_time(self, unit: Unit, now: Seconds) -> Seconds? {
+  claim if @report(unit, now) is some(said) and said.status is :standby {
+    result == said.run_time
+  } else {
+    result is none
+  }
+
   report = try @report(unit, now)
   if report.status is :standby { report.run_time } else { none }
 }

@@ -43,3 +43,16 @@ test "the lowest number wins a tie" {
   for unit in [3, 2] { _ = peers.hear(message(Unit(unit), echo: 20), 22) }
   expect peers.least_worn_standby(22) == 2
 }
+
+test "a slot's latest term is the highest that was heard, in whatever order" {
+  var peers = Peers(policy, 0)
+  terms = each([5, 4], [4, 5])
+  for at, term in terms {
+    holder = Unit(at + 1)
+    status: Status = :on_duty(protocol.Duty { slot: 0, term, holder })
+    expect peers.hear(message(holder, echo: 20, status), 22)
+  }
+
+  expect peers.abandoned_slot(40) is none
+  expect peers.abandoned_slot(41) == (0, 5)
+}
