@@ -36,11 +36,15 @@ pub type Controller {
   role: Role,
   peers: Peers,
 }
+  claim @peers.fits(@policy)
+  claim if @role is :on_duty(turn) { turn.duty.holder == @unit }
 
 // Nobody has run yet, so the lowest numbers take the first turns. Those are staggered, or the units
 // would all ask for the same replacement at once, turn after turn. The others cool until they hear
 // that they aren't needed.
 pub fn Controller.new(unit: Unit, policy: Policy, now: Seconds) -> Controller {
+  claim result.is_cooling() and result.run_time == 0
+
   role: Role = if unit < policy.need {
     ends_at = now + policy.turn - policy.turn / policy.need * (policy.need - 1 - unit)
     :on_duty(Turn { duty: Duty { slot: unit, term: 0, holder: unit }, ends_at })
@@ -57,9 +61,11 @@ fn extra_from(now: Seconds) -> Role { :extra(Extra { needed_at: now, alone_at: n
 // so a real controller has to save a new duty before it sends another message.
 pub fn Controller.restart(edit self, now: Seconds) {
   claim @is_cooling() and @duty() == (old self).duty()
+  claim @turn_ends_at() == (old self).turn_ends_at() and @run_time == old @run_time
 
-  // Nothing that was asked before the crash can be confirmed after it.
+  // Nothing that was asked or heard before the crash counts after it.
   claim @requests() is none and @confirms() is none
+  claim @peers == Peers(@policy, now)
 
   @peers = Peers(@policy, now)
   @role = match @role {
@@ -74,6 +80,10 @@ pub fn Controller.duty(self) -> Duty? {
   if @role is :on_duty(turn) { turn.duty } else { none }
 }
 
+spec fn Controller.turn_ends_at(self) -> Seconds? {
+  if @role is :on_duty(turn) { turn.ends_at } else { none }
+}
+
 pub fn Controller.requests(self) -> Handover? {
   if @role is :on_duty(turn) { turn.requests } else { none }
 }
@@ -85,6 +95,17 @@ pub fn Controller.confirms(self) -> Handover? {
 pub fn Controller.message_to(self, to: Unit, now: Seconds) -> Message {
   // Only a running unit confirms.
   claim result.confirms == @confirms() and (result.confirms is none or @is_cooling())
+
+  // A unit gives its true status and hours.
+  claim match result.status {
+    :standby => not @is_cooling()
+    :extra => @is_cooling() and @duty() is none
+    :on_duty(duty) => @is_cooling() and @duty() == duty
+  }
+
+  claim result.run_time == @run_time and result.requests == @requests()
+  claim result.from == @unit and result.to == to
+  claim result.sent_at == now and result.echo == @peers.echo_for(to)
 
   status: Status = match @role {
     :standby => :standby
@@ -134,6 +155,29 @@ pub fn Controller.receive(edit self, message: Message, now: Seconds) -> Change? 
     message.status is :on_duty(newer) and newer.supersedes(had)
   }
 
+  // Every message is noted, but only a fresh one changes what the unit does.
+  spec is_fresh = (old @peers).is_fresh(message, now)
+  claim @peers == (old @peers).after_hearing(message, now)
+  claim is_fresh or @role == old @role
+  claim @run_time == old @run_time
+
+  // A standby unit that's asked always starts, for a full turn, and no message moves a turn's end.
+  claim if is_fresh
+      and not (old self).is_cooling()
+      and message.status is :on_duty(theirs)
+      and message.requests is some(request)
+      and request.to == @unit {
+    (@duty() is some(duty) and duty.supersedes(theirs))
+      and @confirms() == request
+      and @turn_ends_at() == now + @policy.turn
+      and result == :relieving(message.from)
+  } else {
+    @duty() is none or @role == old @role
+  }
+
+  // A handover is reported exactly when a unit rests.
+  claim (result is :relieved_by(_)) == ((old self).is_cooling() and not @is_cooling())
+
   if not @peers.hear(message, now) { return none }
   :on_duty(theirs) = message.status else return none
 
@@ -181,6 +225,11 @@ pub fn Controller.tick(edit self, now: Seconds) -> Change? {
 
   claim if (old self).duty() is some(had) { @duty() == had }
   claim @confirms() == (old self).confirms()
+  claim if (old self).turn_ends_at() is some(end) { @turn_ends_at() == end }
+
+  // Each second of cooling counts toward the unit's hours, and no other.
+  claim @run_time == old @run_time + Int(@is_cooling())
+  claim @peers == old @peers
 
   // A new request goes out only once the turn is over, and to the least worn reachable standby.
   claim if @requests() is some(request) and (old self).requests() != request {
@@ -189,6 +238,13 @@ pub fn Controller.tick(edit self, now: Seconds) -> Change? {
       and request.from == @unit
       and request.asked_at == now
       and @peers.least_worn_standby(now) == request.to
+  }
+
+  // Once the turn is over, a request stands only while it's in time and its unit is a reachable
+  // standby, so a unit never waits for one that can't accept.
+  claim if @requests() is some(request) and @turn_ends_at() is some(end) and now >= end {
+    now - request.asked_at <= @policy.timeout
+      and @peers.standby_run_time(request.to, now) is not none
   }
 
   // Nor does a unit run on without asking, if there's anyone to ask.

@@ -120,6 +120,22 @@ test "a unit that can't be reached is passed over" {
   expect bench.units[2].duty() is not none and not bench.units[0].is_cooling()
 }
 
+test "a request moves on as soon as its unit is no longer on standby" {
+  var bench = at_end_of_turn()
+  bench.units[1].restart(bench.now + clock_offset(1))
+  bench.run_to(101, [0, 1])
+  expect bench.units[0].requests()?.to == 2
+}
+
+test "a request moves on as soon as its unit is out of contact" {
+  var bench = Bench(3, need: 1)
+  bench.run_to(95, [0, 1, 2])
+  bench.run_to(105, [0, 2])
+  expect bench.units[0].requests()?.to == 1
+  bench.run_to(106, [0, 2])
+  expect bench.units[0].requests()?.to == 2
+}
+
 test "with nobody on standby, a unit runs on past its turn" {
   var bench = Bench(2, need: 2)
   bench.run_to(500, [0, 1])
@@ -177,6 +193,16 @@ test "a restarted unit cools, keeps its hours and forgets its request" {
   expect bench.send(1, 0) == :superseded_by(1)
   expect bench.cooling() == [0, 1, 2]
   expect bench.units[0].run_time == 100
+}
+
+test "a restart doesn't move the end of a turn" {
+  var bench = Bench(3, need: 1)
+  bench.run_to(60, [0, 1, 2])
+  bench.units[0].restart(bench.now + clock_offset(0))
+  bench.run_to(99, [0, 1, 2])
+  expect bench.units[0].requests() is none
+  bench.run_to(100, [0, 1, 2])
+  expect bench.units[0].requests()?.to == 1
 }
 
 test "the least worn standby covers for a silent unit, and then takes its duty" {

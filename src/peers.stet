@@ -34,11 +34,15 @@ pub spec fn Peers.fits(self, policy: Policy) -> Bool {
 
 fn Peers.is_recent(self, time: Seconds, now: Seconds) -> Bool { now - @timeout <= time <= now }
 
-// Takes note of a message, and returns whether it's fresh. A repeated, overtaken or late one isn't.
+// A repeated, overtaken or late message isn't fresh.
+pub spec fn Peers.is_fresh(self, message: Message, now: Seconds) -> Bool {
+  (message.echo is some(echo) and now - @timeout <= echo <= now)
+    and not (@echo_for(message.from) is some(last) and message.sent_at <= last)
+}
+
+// Takes note of a message, and returns whether it's fresh.
 pub fn Peers.hear(edit self, message: Message, now: Seconds) -> Bool {
-  claim result
-    == ((message.echo is some(echo) and now - @timeout <= echo <= now)
-      and not ((old self).echo_for(message.from) is some(last) and message.sent_at <= last))
+  claim result == (old self).is_fresh(message, now)
 
   claim if result {
     @report(message.from, now) is some(report)
@@ -90,6 +94,13 @@ pub fn Peers.hear(edit self, message: Message, now: Seconds) -> Bool {
   }
 
   true
+}
+
+// What is known once a message has been heard. Claims use it, since they can't call `hear`.
+pub spec fn Peers.after_hearing(self, message: Message, now: Seconds) -> Peers {
+  var peers = self
+  _ = peers.hear(message, now)
+  peers
 }
 
 pub fn Peers.echo_for(self, unit: Unit) -> Seconds? { @peers[unit].last_sent_at }
