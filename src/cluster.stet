@@ -1,20 +1,30 @@
 // The controllers, and the messages that are on their way between them. Whoever drives a cluster
 // decides which messages are sent, how often and how slowly, and when controllers crash. Its claims
-// hold whatever it decides.
-import ./controller { Change, Controller }
-import ./protocol { Duty, Message, Policy, Seconds, Unit }
+// hold whatever it decides, as long as time doesn't run backward.
+part proofs/handovers
+
+import ./controller { Change, Controller, keeps_promises }
+import ./protocol { Duty, Message, Policy, Seconds, Unit, is_past }
 
 pub type Cluster {
   pub readonly policy: Policy,
   pub readonly controllers: List<Controller>,
   pub readonly is_down: List<Bool>,
   in_flight: Map<Seconds, List<Message>> = Map(),  // by time of arrival
+  clock: Seconds = 0,                              // the latest time that the driver has given
 }
   claim @is_down.size == @controllers.size == @policy.units
 
   // A unit gives up a duty only for a newer one in its slot, so the newest is always held.
   claim every slot in 0..@policy.need { is_held(@controllers, Duty { slot, term: 0, holder: 0 }) }
   claim every _, messages in @in_flight { are_backed(@controllers, messages) }
+
+  claim every unit, controller in @controllers { is_member(controller, unit, @policy, @clock) }
+
+  // Every confirmation that could still count is true, wherever it is in the network.
+  claim every _, messages in @in_flight {
+    every message in messages { is_truthful(message, @controllers, @policy, @clock) }
+  }
 
 // Whether some controller has this duty, or a newer one in the same slot.
 spec fn is_held(controllers: [Controller], duty: Duty) -> Bool {
@@ -29,6 +39,17 @@ spec fn are_backed(controllers: [Controller], messages: [Message]) -> Bool {
   every message in messages {
     if message.status is :on_duty(duty) { is_held(controllers, duty) }
   }
+}
+
+// Whether this replacement is running, unless it has crashed, and last started to relieve this
+// unit. It starts for one unit at a time, so it has to rest and start again before it relieves
+// another.
+spec fn is_running_for(replacement: Controller, unit: Unit) -> Bool {
+  replacement.is_cooling() and replacement.started_for is some(request) and request.from == unit
+}
+
+spec fn has_handover(changes: [(Unit, Change)], unit: Int) -> Bool {
+  any (who, change) in changes { who == unit and change is :relieved_by(_) }
 }
 
 pub fn Cluster.new(policy: Policy) -> Cluster {
@@ -64,13 +85,16 @@ pub fn Cluster.count_cooling(self) -> Int {
 pub fn Cluster.crash(edit self, unit: Unit) { @is_down[unit] = true }
 
 pub fn Cluster.restart(edit self, unit: Unit, now: Seconds) {
+  require now >= @clock
+
+  @clock = now
   @controllers[unit].restart(now)
   @is_down[unit] = false
 }
 
 // Sends one copy of what a controller has to tell a peer.
 pub fn Cluster.send(edit self, from: Unit, to: Unit, now: Seconds, arrives_at: Seconds) {
-  require not @is_down[from]
+  require not @is_down[from] and from != to and now == @clock
 
   message = @controllers[from].message_to(to, now)
   prove if message.status is :on_duty(duty) { holds(@controllers[from], duty) }
@@ -80,14 +104,37 @@ pub fn Cluster.send(edit self, from: Unit, to: Unit, now: Seconds, arrives_at: S
 // Delivers the messages that arrive in this second, and ticks each controller that's up. Returns
 // what changed, in order.
 pub fn Cluster.advance(edit self, now: Seconds) -> List<(Unit, Change)> {
+  require now >= @clock
+
+  // When a unit rests in a handover, its replacement is really running, and for it alone.
+  claim every (unit, change) in result {
+    if change is :relieved_by(other) { other != unit and is_running_for(@controllers[other], unit) }
+  }
+
+  // A unit that had a duty never comes to rest without such a handover.
+  claim every unit, controller in @controllers {
+    if old @controllers[unit].duty() is not none and not controller.is_cooling() {
+      has_handover(result, unit)
+    }
+  }
+
+  @clock = now
   var changes = List<(Unit, Change)>()
   arrivals = @in_flight.swap_remove(now) else []
   for message in arrivals {
+    invariant are_backed(@controllers, arrivals)
+    invariant every other in arrivals { is_truthful(other, @controllers, @policy, now) }
+    invariant are_reported(changes, old @controllers, @controllers, now)
+    invariant are_honored(changes, @controllers, @policy, now)
+
     if @is_down[message.to] { continue }
     if @deliver(message, now) is some(change) { changes.push((message.to, change)) }
   }
 
   for unit in 0..@controllers.size {
+    invariant are_reported(changes, old @controllers, @controllers, now)
+    invariant are_honored(changes, @controllers, @policy, now)
+
     if @is_down[unit] { continue }
     if @controllers[unit].tick(now) is some(change) { changes.push((unit, change)) }
   }
@@ -97,6 +144,12 @@ pub fn Cluster.advance(edit self, now: Seconds) -> List<(Unit, Change)> {
 
 fn Cluster.deliver(edit self, message: Message, now: Seconds) -> Change? {
   proved require if message.status is :on_duty(duty) { is_held(@controllers, duty) }
+  proved require now == @clock and is_truthful(message, @controllers, @policy, now)
+  claim every unit, controller in @controllers {
+    keeps_promises(old @controllers[unit], controller, now)
+  }
+
+  claim if result is some(change) { is_honored(message.to, change, @controllers, @policy, now) }
   claim every duty: Duty {
     if is_held(old @controllers, duty) { is_held(@controllers, duty) }
   }

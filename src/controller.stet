@@ -1,7 +1,7 @@
 // The rules that each controller follows. They use no ports: the caller passes in the time and the
 // messages that arrive, calls `tick` once a second, and then sends `message_to` to each peer.
 import ./peers { Peers }
-import ./protocol { Duty, Handover, Message, Policy, Seconds, Status, Unit }
+import ./protocol { Duty, Handover, Message, Policy, Seconds, Status, Unit, is_past }
 
 // A unit's turn at a duty.
 data Turn {
@@ -35,14 +35,51 @@ pub type Controller {
   pub readonly run_time: Seconds = 0,
   role: Role,
   peers: Peers,
+
+  // The request that it last started for, even if it has since crashed or lost that duty.
+  pub readonly started_for: ProofOnly<Handover?> = proof_only(none),
 }
-  claim @peers.fits(@policy)
+  claim @unit < @policy.units and @peers.fits(@policy)
   claim if @role is :on_duty(turn) { turn.duty.holder == @unit }
+  claim if @role is :on_duty(turn) and turn.requests is some(request) {
+    request.from == @unit and request.asked_at >= turn.ends_at
+  }
+
+  // A unit has to rest before it can start for another request.
+  claim every method {
+    @started_for == old @started_for or not (old self).is_cooling()
+  }
+
+// Whether the unit started for this request, and can't rest until the request has expired. This
+// compares the times of two controllers, so it's only of use in a cluster that has one clock.
+pub spec fn Controller.honors(self, request: Handover) -> Bool {
+  expires_at = request.asked_at + @policy.timeout
+  request.to == @unit and @started_for == request and match @role {
+    :standby => false
+    :extra(extra) => extra.needed_at >= request.asked_at
+    :on_duty(turn) => turn.ends_at > expires_at
+  }
+}
+
+// Whether the unit has a duty, or has had a reason to run in this very second.
+pub spec fn Controller.is_needed(self, now: Seconds) -> Bool {
+  @role is :on_duty(_) or (@role is :extra(extra) and extra.needed_at == now)
+}
+
+// Whatever a unit has confirmed stays true for as long as the confirmation could count.
+pub spec fn keeps_promises(before: Controller, after: Controller, now: Seconds) -> Bool {
+  if before.started_for is some(request) and 0 <= now - request.asked_at <= before.policy.timeout {
+    not before.honors(request) or after.honors(request)
+  } else {
+    true
+  }
+}
 
 // Nobody has run yet, so the lowest numbers take the first turns. Those are staggered, or the units
 // would all ask for the same replacement at once, turn after turn. The others cool until they hear
 // that they aren't needed.
 pub fn Controller.new(unit: Unit, policy: Policy, now: Seconds) -> Controller {
+  require unit < policy.units
   claim result.is_cooling() and result.run_time == 0
 
   role: Role = if unit < policy.need {
@@ -66,6 +103,7 @@ pub fn Controller.restart(edit self, now: Seconds) {
   // Nothing that was asked or heard before the crash counts after it.
   claim @requests() is none and @confirms() is none
   claim @peers == Peers(@policy, now)
+  claim keeps_promises(old self, self, now)
 
   @peers = Peers(@policy, now)
   @role = match @role {
@@ -150,6 +188,9 @@ pub fn Controller.receive(edit self, message: Message, now: Seconds) -> Change? 
 
   claim @requests() is none or @requests() == (old self).requests()
 
+  claim if is_past((old self).requests(), now) { keeps_promises(old self, self, now) }
+  claim @started_for == if result is :relieving(_) { message.requests } else { old @started_for }
+
   // A duty is given up only for a newer one in the same slot.
   claim if (old self).duty() is some(had) and @duty() != had {
     message.status is :on_duty(newer) and newer.supersedes(had)
@@ -175,6 +216,9 @@ pub fn Controller.receive(edit self, message: Message, now: Seconds) -> Change? 
     @duty() is none or @role == old @role
   }
 
+  // Nobody rests while a slot is vacant.
+  claim if (old self).is_cooling() and @peers.vacancies(now) > 0 { @is_cooling() }
+
   // A handover is reported exactly when a unit rests.
   claim (result is :relieved_by(_)) == ((old self).is_cooling() and not @is_cooling())
 
@@ -188,6 +232,7 @@ pub fn Controller.receive(edit self, message: Message, now: Seconds) -> Change? 
 
       duty = Duty { slot: theirs.slot, term: theirs.term + 1, holder: @unit }
       @role = :on_duty(Turn { duty, ends_at: now + @policy.turn, confirms: request })
+      @started_for = proof_only(request)
       :relieving(message.from)
     }
     :extra(_) => none
@@ -215,6 +260,31 @@ pub fn Controller.tick(edit self, now: Seconds) -> Change? {
   // A unit with no peer in contact is cooling.
   claim if @peers.is_alone(now) { @is_cooling() }
 
+  // While slots are vacant, nobody stands down, and a standby unit stays at rest only if there's a
+  // unit ahead of it for each one. It starts for no other reason.
+  spec vacancies = (old @peers).vacancies(now)
+  claim if (old self).is_cooling() {
+    vacancies == 0 or @is_cooling()
+  } else {
+    @is_cooling()
+      == (@peers.is_alone(now) or @peers.count_ahead_of(@unit, old @run_time, now) < vacancies)
+  }
+
+  // The first extra takes over an abandoned slot, once it has been in contact for a timeout. Its
+  // duty is newer than any that it has heard of there.
+  claim (result == :took_duty)
+    == ((old @role) is :extra(extra)
+      and now - extra.alone_at > @policy.timeout
+      and not @peers.is_alone(now)
+      and not @peers.has_extra_before(@unit, now)
+      and @peers.abandoned_slot(now) is not none)
+
+  claim (result == :took_duty) == ((old self).duty() is none and @duty() is not none)
+  claim if result == :took_duty and @duty() is some(duty) {
+    @peers.abandoned_slot(now) == (duty.slot, duty.term - 1)
+      and @turn_ends_at() == now + @policy.turn
+  }
+
   // Time alone never ends a duty, and an extra rests only if enough others say that they're
   // running.
   claim if (old self).is_cooling() and not @is_cooling() {
@@ -225,6 +295,7 @@ pub fn Controller.tick(edit self, now: Seconds) -> Change? {
 
   claim if (old self).duty() is some(had) { @duty() == had }
   claim @confirms() == (old self).confirms()
+  claim keeps_promises(old self, self, now) and @started_for == old @started_for
   claim if (old self).turn_ends_at() is some(end) { @turn_ends_at() == end }
 
   // Each second of cooling counts toward the unit's hours, and no other.

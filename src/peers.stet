@@ -202,11 +202,24 @@ pub fn Peers.least_worn_standby(self, now: Seconds) -> Unit? {
 
 // Counts the slots that no peer has reported from for a timeout.
 pub fn Peers.count_vacancies(self, now: Seconds) -> Int {
+  claim result == @vacancies(now)
+
   @slots.count(slot => not @is_recent(slot.filled_at, now))
+}
+
+pub spec fn Peers.vacancies(self, now: Seconds) -> Int {
+  @slots.count(slot => not (0 <= now - slot.filled_at <= @timeout))
 }
 
 // Returns a slot that has been vacant for a further timeout, and the latest term seen in it.
 pub fn Peers.abandoned_slot(self, now: Seconds) -> (Size, Int)? {
+  claim (result is none) == every slot in @slots { now - slot.filled_at <= 2 * @timeout }
+  claim if result is some((at, term)) {
+    at < @slots.size
+      and now - @slots[at].filled_at > 2 * @timeout
+      and term == @slots[at].latest_term
+  }
+
   at = try @slots.find_where(slot => now - slot.filled_at > 2 * @timeout)
   (at, @slots[at].latest_term)
 }
@@ -214,6 +227,8 @@ pub fn Peers.abandoned_slot(self, now: Seconds) -> (Size, Int)? {
 // Counts the reachable units that would fill a vacancy before this standby unit does: the extras,
 // which are cooling already, and the less worn of those on standby.
 pub fn Peers.count_ahead_of(self, unit: Unit, run_time: Seconds, now: Seconds) -> Int {
+  claim result == range_list(0, @peers.size).count(other => @is_ahead(other, unit, run_time, now))
+
   var count = 0
   for other in 0..@peers.size {
     report = @report(other, now) else continue
@@ -227,7 +242,22 @@ pub fn Peers.count_ahead_of(self, unit: Unit, run_time: Seconds, now: Seconds) -
   count
 }
 
+pub spec fn Peers.is_ahead(self, other: Unit, unit: Unit, run_time: Seconds, now: Seconds) -> Bool {
+  if @standby_run_time(other, now) is some(theirs) {
+    theirs < run_time or (theirs == run_time and other < unit)
+  } else {
+    @says_extra(other, now)
+  }
+}
+
+spec fn Peers.says_extra(self, unit: Unit, now: Seconds) -> Bool {
+  @report(unit, now) is some(said) and said.status is :extra
+}
+
 pub fn Peers.has_extra_before(self, unit: Unit, now: Seconds) -> Bool {
+  require unit < @peers.size
+  claim result == any other in 0..unit { @says_extra(other, now) }
+
   for other in 0..unit {
     if @report(other, now)?.status == :extra { return true }
   }

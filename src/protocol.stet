@@ -28,6 +28,11 @@ pub type Status = standby | extra | on_duty(Duty)
 // One request for relief. `asked_at` is by the clock of `from`, and tells its requests apart.
 pub data Handover { from: Unit, to: Unit, asked_at: Seconds }
 
+// Whether the request, if there is one, has been made by now.
+pub spec fn is_past(handover: Handover?, now: Seconds) -> Bool {
+  if handover is some(request) { request.asked_at <= now }
+}
+
 // The only message. Each controller sends one to each peer every second, and it says everything, so
 // the next one makes up for any that's lost.
 pub data Message {
