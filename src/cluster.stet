@@ -1,7 +1,7 @@
 // The controllers, and the messages that are on their way between them. Whoever drives a cluster
 // decides which messages are sent, how often and how slowly, and when controllers crash. Its claims
 // hold whatever it decides, as long as time doesn't run backward.
-part proofs/handovers
+part proofs/handovers, proofs/silence
 
 import ./controller { Change, Controller, keeps_promises }
 import ./protocol { Duty, Message, Policy, Seconds, Unit, is_past }
@@ -12,6 +12,9 @@ pub type Cluster {
   pub readonly is_down: List<Bool>,
   in_flight: Map<Seconds, List<Message>> = Map(),  // by time of arrival
   clock: Seconds = 0,                              // the latest time that the driver has given
+
+  spoken_for_at: ProofOnly<List<Seconds>>,  // when a unit running in each slot last sent a message
+  up_since: ProofOnly<List<Seconds>>,       // when each controller last started
 }
   claim @is_down.size == @controllers.size == @policy.units
 
@@ -24,6 +27,17 @@ pub type Cluster {
   // Every confirmation that could still count is true, wherever it is in the network.
   claim every _, messages in @in_flight {
     every message in messages { is_truthful(message, @controllers, @policy, @clock) }
+  }
+
+  // No controller thinks that a slot was filled later than it really was.
+  claim @spoken_for_at.size == @policy.need and @up_since.size == @policy.units
+  claim every time in @spoken_for_at { time <= @clock }
+  claim every unit, controller in @controllers {
+    knows_only_the_past(controller, @spoken_for_at, @up_since[unit], @clock)
+  }
+
+  claim every _, messages in @in_flight {
+    every message in messages { was_sent(message, @spoken_for_at, @clock) }
   }
 
 // Whether some controller has this duty, or a newer one in the same slot.
@@ -48,6 +62,19 @@ spec fn is_running_for(replacement: Controller, unit: Unit) -> Bool {
   replacement.is_cooling() and replacement.started_for is some(request) and request.from == unit
 }
 
+// Whether a unit has a peer in contact, and one that's ahead of it in line for each silent slot. A
+// controller that has just restarted can't know yet which slots are silent.
+spec fn may_rest(
+  controller: Controller,
+  silent_slots: Int,
+  up_since: Seconds,
+  now: Seconds,
+) -> Bool {
+  not controller.peers.is_alone(now)
+    and (now - up_since <= controller.policy.timeout
+      or controller.peers.count_ahead_of(controller.unit, controller.run_time, now) >= silent_slots)
+}
+
 spec fn has_handover(changes: [(Unit, Change)], unit: Int) -> Bool {
   any (who, change) in changes { who == unit and change is :relieved_by(_) }
 }
@@ -55,7 +82,13 @@ spec fn has_handover(changes: [(Unit, Change)], unit: Int) -> Bool {
 pub fn Cluster.new(policy: Policy) -> Cluster {
   controllers = List.filled_by(policy.units, unit => Controller(unit, policy, 0))
   prove every slot in 0..policy.need { holds(controllers[slot], Duty { slot, term: 0, holder: 0 }) }
-  Cluster { policy, controllers, is_down: List.filled(policy.units, false) }
+  Cluster {
+    policy,
+    controllers,
+    is_down: List.filled(policy.units, false),
+    spoken_for_at: proof_only(range_list(0, policy.need).map(_ => 0)),
+    up_since: proof_only(range_list(0, policy.units).map(_ => 0)),
+  }
 }
 
 // A unit stops while its controller is down.
@@ -90,6 +123,7 @@ pub fn Cluster.restart(edit self, unit: Unit, now: Seconds) {
   @clock = now
   @controllers[unit].restart(now)
   @is_down[unit] = false
+  @up_since = proof_only(@up_since.with_item_at(unit, now))
 }
 
 // Sends one copy of what a controller has to tell a peer.
@@ -99,6 +133,13 @@ pub fn Cluster.send(edit self, from: Unit, to: Unit, now: Seconds, arrives_at: S
   message = @controllers[from].message_to(to, now)
   prove if message.status is :on_duty(duty) { holds(@controllers[from], duty) }
   @in_flight.get_or_insert(arrives_at, []).push(message)
+  @spoken_for_at = proof_only(
+    if @controllers[from].duty() is some(duty) {
+      @spoken_for_at.with_item_at(duty.slot, now)
+    } else {
+      @spoken_for_at
+    }
+  )
 }
 
 // Delivers the messages that arrive in this second, and ticks each controller that's up. Returns
@@ -118,11 +159,21 @@ pub fn Cluster.advance(edit self, now: Seconds) -> List<(Unit, Change)> {
     }
   }
 
+  // Lost contact is always noticed, and so is a slot that no running unit has sent a message from
+  // for a timeout, as after a crash.
+  spec silent_slots = (old @spoken_for_at).count(time => now - time > (old @policy).timeout)
+  claim every unit in 0..@policy.units {
+    @is_down[unit]
+      or @is_cooling(unit)
+      or may_rest(@controllers[unit], silent_slots, @up_since[unit], now)
+  }
+
   @clock = now
   var changes = List<(Unit, Change)>()
   arrivals = @in_flight.swap_remove(now) else []
   for message in arrivals {
     invariant are_backed(@controllers, arrivals)
+    invariant every other in arrivals { was_sent(other, @spoken_for_at, now) }
     invariant every other in arrivals { is_truthful(other, @controllers, @policy, now) }
     invariant are_reported(changes, old @controllers, @controllers, now)
     invariant are_honored(changes, @controllers, @policy, now)
@@ -132,10 +183,17 @@ pub fn Cluster.advance(edit self, now: Seconds) -> List<(Unit, Change)> {
   }
 
   for unit in 0..@controllers.size {
+    invariant every done in 0..unit {
+      @is_down[done]
+        or @is_cooling(done)
+        or may_rest(@controllers[done], silent_slots, @up_since[done], now)
+    }
+
     invariant are_reported(changes, old @controllers, @controllers, now)
     invariant are_honored(changes, @controllers, @policy, now)
 
     if @is_down[unit] { continue }
+    proof silent_slots_are_vacant(@controllers[unit], @spoken_for_at, @up_since[unit], now)
     if @controllers[unit].tick(now) is some(change) { changes.push((unit, change)) }
   }
 
@@ -145,6 +203,7 @@ pub fn Cluster.advance(edit self, now: Seconds) -> List<(Unit, Change)> {
 fn Cluster.deliver(edit self, message: Message, now: Seconds) -> Change? {
   proved require if message.status is :on_duty(duty) { is_held(@controllers, duty) }
   proved require now == @clock and is_truthful(message, @controllers, @policy, now)
+  proved require was_sent(message, @spoken_for_at, now)
   claim every unit, controller in @controllers {
     keeps_promises(old @controllers[unit], controller, now)
   }

@@ -34,7 +34,7 @@ pub type Controller {
   pub readonly policy: Policy,
   pub readonly run_time: Seconds = 0,
   role: Role,
-  peers: Peers,
+  pub readonly peers: Peers,
 
   // The request that it last started for, even if it has since crashed or lost that duty.
   pub readonly started_for: ProofOnly<Handover?> = proof_only(none),

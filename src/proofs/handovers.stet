@@ -5,6 +5,7 @@ part of cluster
 spec fn is_member(controller: Controller, unit: Int, policy: Policy, now: Seconds) -> Bool {
   controller.unit == unit
     and controller.policy == policy
+    and (controller.duty()?.slot else 0) < policy.need
     and is_past(controller.requests(), now)
     and if controller.confirms() is some(request) {
       request.asked_at <= now and controller.honors(request)
