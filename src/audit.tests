@@ -3,7 +3,7 @@
 import random
 import ./cluster { Cluster }
 import ./controller { Change }
-import ./protocol { Policy, Seconds, Unit }
+import ./protocol { Handover, Policy, Seconds, Unit }
 
 type Trouble {
   seed: u32,
@@ -30,11 +30,27 @@ type Record {
   started_at: Seconds = 0,
   rested_at: Seconds = 0,
   arrivals: Set<Seconds> = Set(),
+  run_time: Seconds = 0,
+  turn_ends_at: Seconds = 0,
+  request: Handover? = none,             // as of the last second
+  latest: Map<Unit, Seconds> = Map(),    // when the latest message from each peer was sent
+  in_time: Map<Unit, Dispatch> = Map(),  // the latest from each that wasn't stale
+}
+
+// What was really so when a message was sent. The auditor never reads the message itself.
+type Dispatch {
+  from: Unit,
+  to: Unit,
+  sent_at: Seconds,
+  echo: Seconds?,
+  was_resting: Bool,
+  run_time: Seconds,
 }
 
 type Audit {
   cluster: Cluster,
   records: List<Record>,
+  in_flight: Map<Seconds, List<Dispatch>> = Map(),
   cut_links: Set<(Int, Int)> = Set(),
   rng: random.Rng,
   now: Seconds = 0,
@@ -49,9 +65,13 @@ fn Audit.new(trouble: Trouble) -> Audit {
     timeout: trouble.timeout,
   }
 
+  // The first turns end at even intervals, and the last of them is a full one.
+  interval = policy.turn / policy.need
   Audit {
     cluster: Cluster(policy),
-    records: List.filled(policy.units, Record {}),
+    records: List.filled_by(policy.units, unit => Record {
+      turn_ends_at: policy.turn - interval * (policy.need - 1 - unit),
+    }),
     rng: random.new(trouble.seed),
   }
 }
@@ -60,7 +80,7 @@ fn Audit.new(trouble: Trouble) -> Audit {
 fn Audit.make_trouble(edit self, trouble: Trouble) {
   unit = @rng.below(trouble.units)
   if @cluster.is_down[unit] {
-    if @rng.below(5) == 0 { @cluster.restart(unit, @now) }
+    if @rng.below(5) == 0 { @restart(unit) }
   } else if trouble.has_crashes and @rng.below(30) == 0 {
     @cluster.crash(unit)
     @crashed_at = @now
@@ -77,13 +97,25 @@ fn Audit.make_trouble(edit self, trouble: Trouble) {
   }
 }
 
+fn Audit.restart(edit self, unit: Unit) {
+  @cluster.restart(unit, @now)
+  @records[unit].latest.clear()
+  @records[unit].in_time.clear()
+}
+
 // Runs one second, checks every rule and returns what changed.
 fn Audit.step(edit self, loss: Int, delay: Seconds) -> List<(Unit, Change)> {
   changes = @cluster.advance(@now)
+  @note_arrivals()
   for (unit, change) in changes { @check_change(unit, change) }
   @check_room()
 
   units = @cluster.policy.units
+  for unit in 0..units {
+    if @cluster.is_cooling(unit) { @records[unit].run_time += 1 }
+    if not @cluster.is_down[unit] { @check_request(unit) }
+  }
+
   for from in 0..units {
     for to in 0..units {
       if from == to or @cluster.is_down[from] or @cut_links.has((from, to)) { continue }
@@ -102,6 +134,56 @@ fn Audit.send(edit self, from: Unit, to: Unit, delay: Seconds) {
   arrives_at = @now + 1 + @rng.between(0, delay)
   @cluster.send(from, to, @now, arrives_at)
   @records[to].arrivals.add(arrives_at)
+  dispatch = Dispatch {
+    from,
+    to,
+    sent_at: @now,
+    echo: @records[from].latest.get(to),
+    was_resting: @is_resting(from),
+    run_time: @records[from].run_time,
+  }
+
+  @in_flight.get_or_insert(arrives_at, []).push(dispatch)
+}
+
+fn Audit.note_arrivals(edit self) {
+  arrivals = @in_flight.swap_remove(@now) else []
+  for dispatch in arrivals {
+    if @cluster.is_down[dispatch.to] { continue }
+
+    is_in_time = @is_in_time(dispatch)
+    edit record = @records[dispatch.to]
+    if record.latest.get(dispatch.from) is some(last) and dispatch.sent_at <= last { continue }
+
+    record.latest[dispatch.from] = dispatch.sent_at
+    if is_in_time { record.in_time[dispatch.from] = dispatch }
+  }
+}
+
+fn Audit.is_in_time(self, dispatch: Dispatch) -> Bool {
+  dispatch.echo is some(echo) and @now - echo <= @cluster.policy.timeout
+}
+
+// Returns the last word from each peer that a unit can reach.
+fn Audit.reachable(self, unit: Unit) -> List<Dispatch> {
+  @records[unit].in_time.values().filter(dispatch => @is_in_time(dispatch))
+}
+
+// A unit has a request out exactly when its turn is over and a standby is in reach.
+fn Audit.check_request(edit self, unit: Unit) {
+  request = @cluster.controllers[unit].requests()
+  earlier = replace(edit @records[unit].request, request)
+  standbys = @reachable(unit).filter(peer => peer.was_resting)
+  is_over = @cluster.controllers[unit].duty() is not none and @now >= @records[unit].turn_ends_at
+  if not is_over or standbys.is_empty() {
+    expect request is none
+  } else if request is some(open) and open == earlier {
+    expect standbys.any(peer => peer.from == open.to)
+    expect @now - open.asked_at <= @cluster.policy.timeout
+  } else {
+    least_worn = standbys.min_by(peer => (peer.run_time, peer.from))
+    expect request == least_worn.map(peer => Handover { from: unit, to: peer.from, asked_at: @now })
+  }
 }
 
 fn Audit.check_change(edit self, unit: Unit, change: Change) {
@@ -109,6 +191,7 @@ fn Audit.check_change(edit self, unit: Unit, change: Change) {
     :relieving(other) => {
       @records[unit].started_for = other
       @records[unit].started_at = @now
+      @records[unit].turn_ends_at = @now + @cluster.policy.turn
     }
     :relieved_by(replacement) => {
       // The replacement started for this unit, lately, and hasn't relieved another or rested since.
@@ -118,7 +201,8 @@ fn Audit.check_change(edit self, unit: Unit, change: Change) {
       @records[unit].rested_at = @now
     }
     :stood_down => @records[unit].rested_at = @now
-    :lost_contact | :covering | :took_duty | :superseded_by(_) => {}
+    :took_duty => @records[unit].turn_ends_at = @now + @cluster.policy.turn
+    :lost_contact | :covering | :superseded_by(_) => {}
   }
 }
 
@@ -133,6 +217,7 @@ fn Audit.check_room(self) {
 
     // A unit that rests has had a message within the timeout.
     expect List.filled_by(policy.timeout, ago => @now - ago).any(at => record.arrivals.has(at))
+    expect not @reachable(unit).is_empty()
 
     // Nobody rests in a room that's short, except for two timeouts after a crash. It takes the
     // second when a replacement crashes with its confirmation on the way.
@@ -161,7 +246,7 @@ test "when trouble ends, extras stand down and turns go to the least worn" (trou
 
   audit.cut_links.clear()
   for unit in 0..policy.units {
-    if audit.cluster.is_down[unit] { audit.cluster.restart(unit, audit.now) }
+    if audit.cluster.is_down[unit] { audit.restart(unit) }
   }
 
   for _ in 0..(5 * policy.timeout + 10) { _ = audit.step(loss: 0, delay: 0) }
