@@ -208,12 +208,17 @@ pub fn Controller.receive(edit self, message: Message, now: Seconds) -> Change? 
       and message.status is :on_duty(theirs)
       and message.requests is some(request)
       and request.to == @unit {
-    (@duty() is some(duty) and duty.supersedes(theirs))
+    (@duty() is some(duty) and duty.slot == theirs.slot and duty.term == theirs.term + 1)
       and @confirms() == request
       and @turn_ends_at() == now + @policy.turn
       and result == :relieving(message.from)
   } else {
     @duty() is none or @role == old @role
+  }
+
+  // Fresh word of a newer duty always ends the older one, so two units don't keep one slot.
+  claim if is_fresh and (old self).duty() is some(had) and message.status is :on_duty(theirs) {
+    (@duty() is none) == theirs.supersedes(had)
   }
 
   // Nobody rests while a slot is vacant.
@@ -268,6 +273,17 @@ pub fn Controller.tick(edit self, now: Seconds) -> Change? {
   } else {
     @is_cooling()
       == (@peers.is_alone(now) or @peers.count_ahead_of(@unit, old @run_time, now) < vacancies)
+  }
+
+  // An extra stands down as soon as it hasn't been needed for a timeout, and has word from every
+  // slot. It's needed whenever it's alone or a slot is vacant.
+  claim if (old @role) is :extra(extra) {
+    if vacancies > 0 or @peers.is_alone(now) {
+      @is_needed(now)
+    } else {
+      (not @is_cooling())
+        == (now - extra.needed_at > @policy.timeout and @peers.fill_every_slot(@policy.need, now))
+    }
   }
 
   // The first extra takes over an abandoned slot, once it has been in contact for a timeout. Its

@@ -173,6 +173,30 @@ test "an extra doesn't stand down until it hears from every slot" {
   expect bench.cooling() == [0, 1, 2]
 }
 
+test "a unit that covered for a silent one waits a timeout after that one is heard again" {
+  var bench = Bench(3, need: 1)
+  bench.run_to(20, [0, 1, 2])
+  bench.run_to(37, [1, 2])
+  expect bench.cooling() == [0, 1]
+
+  // Unit 0's first message echoes too old a time to count, so unit 1 is last needed in second 38.
+  bench.run_to(48, [0, 1, 2])
+  expect bench.cooling() == [0, 1]
+  bench.run_to(49, [0, 1, 2])
+  expect bench.cooling() == [0] and bench.units[0].duty()?.term == 0
+}
+
+test "if two units start for one turn, only one of them keeps the duty" {
+  // Unit 1's confirmation never arrives, so unit 0 asks unit 2 as well.
+  var bench = at_end_of_turn()
+  _ = bench.send(0, 1)
+  bench.run_to(115, [0, 2])
+  expect bench.units[1].duty()?.term == 1 and bench.units[2].duty()?.term == 1
+
+  bench.run_to(140, [0, 1, 2])
+  expect bench.cooling() == [2]
+}
+
 test "a unit whose confirmation is lost cools on, and later stands down as an extra" {
   var bench = at_end_of_turn()
   _ = bench.send(0, 1)

@@ -142,6 +142,9 @@ pub fn Peers.slot_of(self, unit: Unit, now: Seconds) -> Size? {
 // Whether each of the room's slots has a reachable peer that says it's running there.
 pub fn Peers.fill_every_slot(self, need: Int, now: Seconds) -> Bool {
   claim if result { @count_on_duty(now) >= need }
+  claim result == every slot in 0..need {
+    any unit in 0..@peers.size { @slot_of(unit, now) is some(held) and held == slot }
+  }
 
   slots = List.filled_by(@peers.size, unit => @slot_of(unit, now))
   for slot in 0..need {
