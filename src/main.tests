@@ -14,6 +14,8 @@ fn expect_refusal(arguments: Str, message: Str) {
   })
 }
 
+fn parse(arguments: Str) -> Options { cli.parse<Options>("cooling", arguments.words().list()) }
+
 test "a calm run reports each handover" with scenarios {
   expect_output(
     "--units 3 --need 2 --turn 10m --for 16m",
@@ -131,6 +133,31 @@ test "a crash is covered, and a unit that is cut off cools" with scenarios {
   )
 }
 
+test "units that are cut off together cover for the running ones" with scenarios {
+  expect_output(
+    "--units 4 --need 2 --turn 10m --for 2m --cut 3,4@30s+20s",
+    """
+      2 of 4 units must run, in turns of 10m. All are cooling at the start.
+      00:00:17  unit 3 was extra, and stands down
+      00:00:17  unit 4 was extra, and stands down
+      00:00:30  the network cuts off unit 3, unit 4
+      00:00:44  unit 3 starts: a running unit is silent
+      00:00:44  unit 4 starts: a running unit is silent
+      00:00:50  the network reconnects unit 3, unit 4
+      00:01:07  unit 3 was extra, and stands down
+      00:01:07  unit 4 was extra, and stands down
+      After 2m:
+        unit 1 ran for 2m
+        unit 2 ran for 2m
+        unit 3 ran for 40s
+        unit 4 ran for 40s
+        1,440 messages: 160 lost, 0 delayed, 0 repeated
+        0 handovers
+        never short of cooling
+      """,
+  )
+}
+
 test "a shortage that changes in size is still one shortage" with scenarios {
   expect_output(
     "--units 3 --need 2 --turn 10m --for 4m --crash 1,2@1m+1m",
@@ -184,6 +211,28 @@ test "random crashes and cuts are reported" with scenarios {
   })
 }
 
+test "every event is printed, however many fall in one second" with scenarios {
+  arguments = "--units 6 --need 3 --turn 20s --timeout 5s --for 5m --loss 10 --delay 1s "
+    + "--crash 1,2,3,4,5,6@1m+9s --crash-every 1m --cut-every 1m --outage 30s"
+
+  scenario = parse(arguments).scenario()
+  var run = Simulation(scenario)
+  var lines: List<Text> = [report.heading(scenario.policy)]
+  for now in 0..300 {
+    lines.append(run.step().map(event => report.event_line(now, event, scenario.policy)))
+  }
+
+  expect run.totals.handovers > 0 and run.totals.shortages > 0
+  expect_output(arguments, (lines + report.summary(run)).join("\n"))
+}
+
+test "the seed decides the outages too" with scenarios {
+  scenarios.run(main, autostart: false, () => {
+    arguments = "--for 10m --crash-every 1m --outage 1m --seed"
+    expect run_command("{arguments} 1").stdout != run_command("{arguments} 2").stdout
+  })
+}
+
 test "the seed decides the run" with scenarios {
   scenarios.run(main, autostart: false, () => {
     arguments = "--turn 2m --for 10m --loss 30 --repeat 20 --delay 4s --seed"
@@ -199,7 +248,7 @@ test "every option reaches the simulation" {
   arguments = "--units 7 --need 3 --turn 2m --timeout 9s --loss 11 --repeat 13 --delay 4s "
     + "--crash 2@5s+6s --cut 5,6@8s+10s --crash-every 17s --cut-every 19s --outage 23s --seed 29"
 
-  expect cli.parse<Options>("cooling", arguments.words().list()).scenario() == Scenario {
+  expect parse(arguments).scenario() == Scenario {
     policy: Policy { units: 7, need: 3, turn: 120, timeout: 9 },
     faults: Faults { loss: 11, repeat: 13, delay: 4 },
     plan: Plan {
@@ -212,6 +261,15 @@ test "every option reaches the simulation" {
       longest: 23,
     },
     seed: 29,
+  }
+}
+
+test "with no options, a run is a day without faults" {
+  options = parse("")
+  expect options.length == 24h
+  expect options.scenario() == Scenario {
+    policy: Policy { units: 4, need: 2, turn: 6 * 3600, timeout: 15 },
+    plan: Plan { longest: 30 * 60 },
   }
 }
 

@@ -58,3 +58,8 @@ test "faults come at the rates that were asked for" {
   expect times.size == counts.sent - counts.lost + counts.repeated
   expect Set.of(times) == Set.of([1, 2, 3, 4])
 }
+
+test "a repeat has a delay of its own" {
+  (times, _) = travel_times(Faults { repeat: 100, delay: 2 }, 200)
+  expect Set.of(times.chunks(2).map(copies => (copies[0], copies[1]))).size == 3 * 3
+}

@@ -51,6 +51,12 @@ pub fn Simulation.new(scenario: Scenario) -> Simulation {
 
 // Simulates the second that begins at `now`, and returns what happened in it.
 pub fn Simulation.step(edit self) -> List<Event> {
+  // The totals count every second that the room is really short, and every handover that's
+  // returned.
+  claim @totals.time_short
+    == old @totals.time_short + Int(@cluster.count_cooling() < @cluster.policy.need)
+  claim @totals.handovers == old @totals.handovers + result.count(event => is_handover(event))
+
   var events = @apply_outages()
   for (unit, change) in @cluster.advance(@now) {
     if change is :relieved_by(_) { @totals.handovers += 1 }
@@ -62,6 +68,8 @@ pub fn Simulation.step(edit self) -> List<Event> {
   @now += 1
   events
 }
+
+spec fn is_handover(event: Event) -> Bool { event is :changed(_, :relieved_by(_)) }
 
 fn Simulation.apply_outages(edit self) -> List<Event> {
   var events = List<Event>()
