@@ -31,9 +31,11 @@
 - A relieved unit cools on as an extra if its confirmation was stale or another running unit is
   silent. The report says who has its job, and doesn't count that as a handover.
 - A unit that covers for a silent one takes over its duty after a second timeout, and starts a full
-  turn. The silent unit becomes extra when it's back. If it's heard sooner, it keeps its duty.
+  turn. The silent unit becomes extra when it's back. If it's heard sooner, it keeps its duty. It
+  may also get its duty back if the other never heard it in that duty, or has restarted since.
 - A replacement may crash with its confirmation on the way. Nobody can tell, so the old unit rests,
   and the room is short until the silence is noticed.
-- Running hours, the duty and the end of its turn survive a crash, and the clock keeps going.
+- Running hours, the duty and the end of its turn survive a crash, and the clock keeps going. What
+  was heard doesn't, so a restarted controller takes a timeout to notice a silent unit.
 - A cut stops the messages that are sent during it, which count as lost. Those on their way arrive.
 - A run exits with 0 even if the room was short, and with 2 for a wrong option.

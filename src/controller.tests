@@ -244,6 +244,19 @@ test "the least worn standby covers for a silent unit, and then takes its duty" 
   expect bench.cooling() == [2]
 }
 
+test "a silent unit gets its duty back from one that never heard its term" {
+  var bench = Bench(3, need: 1)
+  bench.run_to(210, [0, 1, 2])
+  expect bench.units[2].duty()?.term == 2
+
+  for unit in [0, 1] { bench.units[unit].restart(bench.now + clock_offset(unit)) }
+  bench.run_to(250, [0, 1])
+  expect bench.units[0].duty()?.term == 1
+
+  bench.run_to(270, [0, 1, 2])
+  expect bench.cooling() == [2]
+}
+
 test "as many standby units start as have gone silent" {
   var bench = Bench(5, need: 2)
   bench.run_to(20, [0, 1, 2, 3, 4])
