@@ -152,7 +152,7 @@ pub fn Cluster.advance(edit self, now: Seconds) -> List<(Unit, Change)> {
     if change is :relieved_by(other) { other != unit and is_running_for(@controllers[other], unit) }
   }
 
-  // A unit that had a duty never comes to rest without such a handover.
+  // No unit goes from a duty straight to rest without such a handover.
   claim every unit, controller in @controllers {
     if old @controllers[unit].duty() is not none and not controller.is_cooling() {
       has_handover(result, unit)
