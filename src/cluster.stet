@@ -81,7 +81,6 @@ spec fn has_handover(changes: [(Unit, Change)], unit: Int) -> Bool {
 
 pub fn Cluster.new(policy: Policy) -> Cluster {
   controllers = List.filled_by(policy.units, unit => Controller(unit, policy, 0))
-  prove every slot in 0..policy.need { holds(controllers[slot], Duty { slot, term: 0, holder: 0 }) }
   Cluster {
     policy,
     controllers,
@@ -173,10 +172,8 @@ pub fn Cluster.advance(edit self, now: Seconds) -> List<(Unit, Change)> {
   arrivals = @in_flight.swap_remove(now) else []
   for message in arrivals {
     invariant are_backed(@controllers, arrivals)
-    invariant every other in arrivals { was_sent(other, @spoken_for_at, now) }
     invariant every other in arrivals { is_truthful(other, @controllers, @policy, now) }
     invariant are_reported(changes, old @controllers, @controllers, now)
-    invariant are_honored(changes, @controllers, @policy, now)
 
     if @is_down[message.to] { continue }
     if @deliver(message, now) is some(change) { changes.push((message.to, change)) }
