@@ -58,24 +58,50 @@ The rules are in src/controller.stet, src/peers.stet and src/protocol.stet, whic
 the simulator. NOTES.md has the decisions that the spec left open.
 
 ## What's proved
-- The room is never short by more units than have a controller down, for any size of cluster and
-  however messages are lost, delayed or repeated. So with no controller down, it's never short.
-- A unit rests on a message only if it's from the replacement that it asked, says that it's running,
+**Of the whole cluster,** at any size, however messages are lost, delayed or repeated, and whenever
+controllers crash:
+- The room is never short by more units than have a controller down. So with no controller down,
+  it's never short.
+- When a unit rests in a handover, its replacement really is running, unless it has crashed.
+- That replacement last started for this very unit, and has to rest before it can start for another.
+  So one replacement never relieves two units.
+- A unit with no peer in contact is cooling, unless its controller is down.
+- Once no running unit has sent a message from some slots for a timeout, a standby unit stays at
+  rest only if, for each such slot, a peer in contact last said that it's extra or less worn. A
+  controller gets a timeout after a restart to notice. That those peers do cover is only tested.
+- The total time short counts every second that the room is short, and no other.
+
+**Of each controller,** whatever it's sent:
+- It rests on a message only if that's from the replacement that it asked, says that it's running,
   and answers the latest request within a timeout.
-- Otherwise a unit rests only if it has no duty, and as many peers as the room needs are in contact
-  and say that they're on duty.
-- A unit takes on a request only as it starts from standby, so it confirms one for each start.
-- A repeated, overtaken or late message doesn't count as contact. A unit with no peer in contact is
-  cooling after its next tick, and so is one that has just restarted.
-- A unit asks for relief once its turn is over, if there's anyone to ask, and not before. It asks the
-  unit with the fewest running hours, of those in contact that last said they were on standby.
+- Otherwise it rests only if it has no duty, hasn't been needed for a timeout, and each slot has a
+  peer in contact that says it's on duty there. Then it does rest.
+- A repeated, overtaken or late message doesn't count as contact, and doesn't change what it does.
+- It asks for relief once its turn is over, if there's anyone to ask, and not before. It asks the
+  peer that reported the fewest running hours, of those in contact that last said they were on
+  standby. It drops a request that's a timeout old, or whose unit is no longer one of those.
+- On standby, it accepts the first fresh request, for a full turn. It accepts none while it runs.
+- On standby, it starts if more slots are silent than there are peers ahead of it in line, and it
+  never goes to rest while a slot is silent. The first extra takes over a slot that stays silent,
+  with a duty that's newer than any it has heard of there since it last restarted.
+- It gives up its duty exactly when it has fresh word of a newer one in the same slot.
+- It counts each second that it cools, and its messages give its true status and hours.
+- It cools after a restart, and keeps its hours, its duty and the end of its turn.
+
+**Where the proofs stop.** The cluster's proofs take one clock for all controllers, as the simulator
+has. Clocks that disagree are only tested. No proof rules out a panic, such as on overflow.
+
+**Checked as it runs:** that the settings make sense, that the cluster's time never runs backward,
+and that a controller sends nothing while it's down, or to itself.
 
 ## What's only tested
-An auditor puts clusters through random crashes, one-way cuts, losses, delays and repeats, and
-checks what the units really do:
-- When a unit rests, its replacement started for it alone, and is still running unless it crashed.
+An auditor puts clusters through random crashes, one-way cuts, losses, delays and repeats. It keeps
+its own record of hours, turns and who can reach whom, and checks what the units really do:
 - No unit rests in a room that's short, except within two timeouts of a crash.
+- Every request for relief goes out on time, to the reachable standby that really had the fewest
+  hours when it last got word through.
 - Once the faults end, the extras stand down and turns go on, to the least worn units.
 
-Other tests cover the length of turns, the counting of hours, even wear, the options, the simulated
-faults, and that the report has every handover and shortage.
+Other tests cover that the printed report has every handover and shortage, that each message arrives
+when the simulated network says, the rates of faults, the options, the shorter first turns, even
+wear, and which of two duties is the newer.
