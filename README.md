@@ -79,7 +79,7 @@ controllers crash:
 - A repeated, overtaken or late message doesn't count as contact, and doesn't change what it does.
 - It asks for relief once its turn is over, if there's anyone to ask, and not before. It asks the
   peer that reported the fewest running hours, of those in contact that last said they were on
-  standby. It drops a request that's a timeout old, or whose unit is no longer one of those.
+  standby. It drops a request once that has expired, or its unit is no longer one of those.
 - On standby, it accepts the first fresh request, for a full turn. It accepts none while it runs.
 - On standby, it starts if more slots are silent than there are peers ahead of it in line, and it
   never goes to rest while a slot is silent. The first extra takes over a slot that stays silent,

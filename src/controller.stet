@@ -80,7 +80,7 @@ pub spec fn keeps_promises(before: Controller, after: Controller, now: Seconds) 
 // that they aren't needed.
 pub fn Controller.new(unit: Unit, policy: Policy, now: Seconds) -> Controller {
   require unit < policy.units
-  claim result.is_cooling() and result.run_time == 0
+  claim result.is_needed(now) and result.run_time == 0
 
   role: Role = if unit < policy.need {
     ends_at = now + policy.turn - policy.turn / policy.need * (policy.need - 1 - unit)
@@ -97,7 +97,7 @@ fn extra_from(now: Seconds) -> Role { :extra(Extra { needed_at: now, alone_at: n
 // Starts again after a crash. Only the running time, the duty and the end of its turn survive one,
 // so a real controller has to save a new duty before it sends another message.
 pub fn Controller.restart(edit self, now: Seconds) {
-  claim @is_cooling() and @duty() == (old self).duty()
+  claim @is_cooling() and @is_needed(now) and @duty() == (old self).duty()
   claim @turn_ends_at() == (old self).turn_ends_at() and @run_time == old @run_time
 
   // Nothing that was asked or heard before the crash counts after it.
@@ -221,8 +221,19 @@ pub fn Controller.receive(edit self, message: Message, now: Seconds) -> Change? 
     (@duty() is none) == theirs.supersedes(had)
   }
 
-  // Nobody rests while a slot is vacant.
+  // A confirmation that's in time does put the unit to rest, but never while a slot is vacant.
   claim if (old self).is_cooling() and @peers.vacancies(now) > 0 { @is_cooling() }
+  claim if (old self).requests() is some(request) and @duty() is none {
+    (not @is_cooling())
+      == (message.confirms == request
+        and message.from == request.to
+        and now - request.asked_at <= @policy.timeout
+        and @peers.vacancies(now) == 0)
+  }
+
+  // No message hastens or puts off an extra's standing down, and a new extra waits in full.
+  claim if (old @role) is :extra(_) { @role == old @role }
+  claim @role == old @role or not @is_cooling() or @is_needed(now)
 
   // A handover is reported exactly when a unit rests.
   claim (result is :relieved_by(_)) == ((old self).is_cooling() and not @is_cooling())
@@ -283,6 +294,15 @@ pub fn Controller.tick(edit self, now: Seconds) -> Change? {
     } else {
       (not @is_cooling())
         == (now - extra.needed_at > @policy.timeout and @peers.fill_every_slot(@policy.need, now))
+    }
+  }
+
+  // Its two waits start over only for those reasons, and when it starts cooling.
+  claim if @role is :extra(extra) {
+    if (old @role) is :extra(was) and not @peers.is_alone(now) {
+      extra.alone_at == was.alone_at and (vacancies > 0 or extra.needed_at == was.needed_at)
+    } else {
+      extra.alone_at == now and extra.needed_at == now
     }
   }
 
