@@ -87,3 +87,12 @@ test "a month of turns wears the units evenly" {
   run_times = run.cluster.controllers.map(controller => controller.run_time).sorted()
   expect run_times[4] - run_times[0] <= 24 + 3
 }
+
+test "every unit gets a rest when turns end faster than they can be handed over" {
+  policy = Policy { units: 12, need: 11, turn: 20, timeout: 15 }
+  var run = Simulation(Scenario { policy })
+  for _ in 0..120 { _ = run.step() }
+
+  never_rested = run.cluster.controllers.filter(controller => controller.run_time == 120)
+  expect never_rested.map(controller => controller.unit) == []
+}
