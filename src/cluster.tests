@@ -37,3 +37,42 @@ test "a crash leaves the room short until the silence is noticed" {
   expect cluster.count_cooling() == 2
   expect cluster.run(80, 100) == [(82, 0, :superseded_by(1)), (93, 0, :stood_down)]
 }
+
+// A room whose turns may end faster than they can be handed over. Nothing is lost, but some units
+// are slower to be heard than others.
+type Rush { need: Need, spares: Spares, turn: Turn, lags: [Lag; 10] }
+
+type Need = Int where 1 <= it <= 8
+type Spares = Int where 1 <= it <= 2
+type Turn = Int where 8 <= it <= 30
+type Lag = Int where 1 <= it <= 3
+
+test "a unit that waits for relief gets it before any other gets it twice" (rush: Rush) {
+  units = rush.need + rush.spares
+  var cluster = Cluster(Policy { units, need: rush.need, turn: rush.turn, timeout: 7 })
+  var passed_by = Map<Int, Set<Int>>(), rested = Set<Int>()
+  for now in 0..200 {
+    for (unit, change) in cluster.advance(now) {
+      if change is not :relieved_by(_) { continue }
+
+      rested.add(unit)
+      for waiting in passed_by.keys() {
+        expect not passed_by[waiting].has(unit)
+        passed_by[waiting].add(unit)
+      }
+    }
+
+    passed_by.retain((unit, _) => cluster.controllers[unit].duty() is not none)
+    for from in 0..units {
+      if cluster.controllers[from].requests() is not none {
+        _ = passed_by.get_or_insert(from, Set())
+      }
+
+      for to in 0..units {
+        if from != to { cluster.send(from, to, now, now + rush.lags[from]) }
+      }
+    }
+  }
+
+  expect rested.size == units
+}
