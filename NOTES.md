@@ -26,7 +26,8 @@
 - A tie in running hours goes to the lowest number. Time spent cooling as an extra counts as well.
 - A unit with no standby in reach runs on past its turn.
 - Units whose turns end together all ask the same standby, so they're relieved one after another, a
-  few seconds apart.
+  few seconds apart. Whoever has waited longest goes first. If turns end faster than that, they all
+  run long.
 - A confirmation is stale unless it answers the unit's latest request within a timeout of the asking.
 - A relieved unit cools on as an extra if its confirmation was stale or another running unit is
   silent. The report says who has its job, and doesn't count that as a handover.

@@ -48,8 +48,9 @@ five minutes of 1,000 units take about 30 seconds and 250 MB.
   clocks needn't agree.
 - **Duties.** The room has one slot for each unit that must run. A unit holds a *duty* in one slot,
   and gives it up only on hearing of a newer duty in that slot.
-- **Handover.** At the end of its turn, a unit asks the least worn standby. That one starts, takes a
-  newer duty and confirms that one request. Only then does the first unit rest.
+- **Handover.** At the end of its turn, a unit asks the least worn standby. Unless another unit has
+  waited longer, that one starts, takes a newer duty and confirms that one request. Only then does
+  the first unit rest.
 - **Silence.** A standby unit starts as an *extra* if all its peers are silent, or if a running unit
   is and it's next in line. An extra takes over a slot that stays silent, or stands down once every
   slot has been heard from for a timeout.
@@ -80,12 +81,13 @@ controllers crash:
 - It asks for relief once its turn is over, if there's anyone to ask, and not before. It asks the
   peer that reported the fewest running hours, of those in contact that last said they were on
   standby. It drops a request once that has expired, or its unit is no longer one of those.
-- On standby, it accepts the first fresh request, for a full turn. It accepts none while it runs.
+- On standby, it accepts a fresh request, for a full turn, unless a peer in contact last said that
+  it has waited longer, and hasn't been heard to be replaced. It accepts none while it runs.
 - On standby, it starts if more slots are silent than there are peers ahead of it in line, and it
   never goes to rest while a slot is silent. The first extra takes over a slot that stays silent,
   with a duty that's newer than any it has heard of there since it last restarted.
 - It gives up its duty exactly when it has fresh word of a newer one in the same slot.
-- It counts each second that it cools, and its messages give its true status and hours.
+- It counts each second that it cools, and its messages give its true status, hours and wait.
 - It cools after a restart, and keeps its hours, its duty and the end of its turn.
 
 **Where the proofs stop.** The cluster's proofs take one clock for all controllers, as the simulator
@@ -104,4 +106,4 @@ its own record of hours, turns and who can reach whom, and checks what the units
 
 Other tests cover that the printed report has every handover and shortage, that each message arrives
 when the simulated network says, the rates of faults, the options, the shorter first turns, even
-wear, and which of two duties is the newer.
+wear, that a unit which waits for relief gets it, and which of two duties is the newer.

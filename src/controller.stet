@@ -134,7 +134,7 @@ pub fn Controller.message_to(self, to: Unit, now: Seconds) -> Message {
   // Only a running unit confirms.
   claim result.confirms == @confirms() and (result.confirms is none or @is_cooling())
 
-  // A unit gives its true status and hours.
+  // A unit gives its true status, hours and wait for relief.
   claim match result.status {
     :standby => not @is_cooling()
     :extra => @is_cooling() and @duty() is none
@@ -142,6 +142,7 @@ pub fn Controller.message_to(self, to: Unit, now: Seconds) -> Message {
   }
 
   claim result.run_time == @run_time and result.requests == @requests()
+  claim result.overdue == max(now - (@turn_ends_at() else now), 0)
   claim result.from == @unit and result.to == to
   claim result.sent_at == now and result.echo == @peers.echo_for(to)
 
@@ -158,6 +159,7 @@ pub fn Controller.message_to(self, to: Unit, now: Seconds) -> Message {
     echo: @peers.echo_for(to),
     status,
     run_time: @run_time,
+    overdue: if @role is :on_duty(turn) { max(now - turn.ends_at, 0) } else { 0 },
     requests: @requests(),
     confirms: @confirms(),
   }
@@ -202,12 +204,14 @@ pub fn Controller.receive(edit self, message: Message, now: Seconds) -> Change? 
   claim is_fresh or @role == old @role
   claim @run_time == old @run_time
 
-  // A standby unit that's asked always starts, for a full turn, and no message moves a turn's end.
+  // A standby unit that's asked starts, for a full turn, unless another unit has waited longer. No
+  // message moves a turn's end.
   claim if is_fresh
       and not (old self).is_cooling()
       and message.status is :on_duty(theirs)
       and message.requests is some(request)
-      and request.to == @unit {
+      and request.to == @unit
+      and not @peers.has_longer_wait(message.overdue, now) {
     (@duty() is some(duty) and duty.slot == theirs.slot and duty.term == theirs.term + 1)
       and @confirms() == request
       and @turn_ends_at() == now + @policy.turn
@@ -245,6 +249,9 @@ pub fn Controller.receive(edit self, message: Message, now: Seconds) -> Change? 
     :standby => {
       request = try message.requests
       if request.to != @unit { return none }
+
+      // Without a queue, the units whose messages come first could take every rest.
+      if @peers.has_longer_wait(message.overdue, now) { return none }
 
       duty = Duty { slot: theirs.slot, term: theirs.term + 1, holder: @unit }
       @role = :on_duty(Turn { duty, ends_at: now + @policy.turn, confirms: request })

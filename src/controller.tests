@@ -99,11 +99,11 @@ test "one replacement doesn't relieve two units" {
   bench.run_to(101, [0, 1])
   expect bench.units[0].requests()?.to == 2 and bench.units[1].requests()?.to == 2
 
-  expect bench.send(1, 2) == :relieving(1)
-  expect bench.send(0, 2) is none
-  expect bench.send(2, 0) is none
-  expect bench.send(2, 1) == :relieved_by(2)
-  expect bench.cooling() == [0, 2]
+  expect bench.send(0, 2) == :relieving(0)
+  expect bench.send(1, 2) is none
+  expect bench.send(2, 0) == :relieved_by(2)
+  expect bench.send(2, 1) is none
+  expect bench.cooling() == [1, 2]
 }
 
 test "the job goes to the standby with the fewest running hours" {

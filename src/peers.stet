@@ -6,7 +6,7 @@
 import ./protocol { Message, Policy, Seconds, Status, Unit }
 
 // What a peer said about itself, at some time after `echo` by our clock.
-pub data Report { status: Status, run_time: Seconds, echo: Seconds }
+pub data Report { status: Status, run_time: Seconds, overdue: Seconds, echo: Seconds }
 
 type Peer { last_sent_at: Seconds? = none, report: Report? = none }
 
@@ -48,6 +48,7 @@ pub fn Peers.hear(edit self, message: Message, now: Seconds) -> Bool {
     @report(message.from, now) is some(report)
       and report.status == message.status
       and report.run_time == message.run_time
+      and report.overdue == message.overdue
       and message.echo == report.echo
   }
 
@@ -86,7 +87,13 @@ pub fn Peers.hear(edit self, message: Message, now: Seconds) -> Bool {
   echo = message.echo else return false
   if not @is_recent(echo, now) { return false }
 
-  @peers[message.from].report = Report { status: message.status, run_time: message.run_time, echo }
+  @peers[message.from].report = Report {
+    status: message.status,
+    run_time: message.run_time,
+    overdue: message.overdue,
+    echo,
+  }
+
   if message.status is :on_duty(duty) {
     edit slot = @slots[duty.slot]
     slot.latest_term = max(slot.latest_term, duty.term)
@@ -201,6 +208,26 @@ pub fn Peers.least_worn_standby(self, now: Seconds) -> Unit? {
   }
 
   best
+}
+
+// Whether a reachable peer has waited longer than this for relief. One whose replacement has been
+// heard from is no longer waiting, though it hasn't said so yet.
+pub fn Peers.has_longer_wait(self, overdue: Seconds, now: Seconds) -> Bool {
+  claim result == any unit in 0..@peers.size {
+    @report(unit, now) is some(said)
+      and said.overdue > overdue
+      and said.status is :on_duty(duty)
+      and @slots.get(duty.slot) is some(slot)
+      and duty.term >= slot.latest_term
+  }
+
+  for unit in 0..@peers.size {
+    report = @report(unit, now) else continue
+    :on_duty(duty) = report.status else continue
+    if report.overdue > overdue and duty.term >= @slots[duty.slot].latest_term { return true }
+  }
+
+  false
 }
 
 // Counts the slots that no peer has reported from for a timeout.

@@ -42,6 +42,7 @@ pub data Message {
   echo: Seconds?,  // the latest `sent_at` that the sender has had from the receiver
   status: Status,
   run_time: Seconds = 0,
+  overdue: Seconds = 0,  // how long the sender has run on past the end of its turn
   requests: Handover? = none,
   confirms: Handover? = none,
 }

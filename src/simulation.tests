@@ -96,3 +96,12 @@ test "every unit gets a rest when turns end faster than they can be handed over"
   never_rested = run.cluster.controllers.filter(controller => controller.run_time == 120)
   expect never_rested.map(controller => controller.unit) == []
 }
+
+test "units wear evenly when they have to queue for relief" {
+  policy = Policy { units: 10, need: each(5..10), turn: 10, timeout: 3 }
+  var run = Simulation(Scenario { policy })
+  for _ in 0..600 { _ = run.step() }
+
+  run_times = run.cluster.controllers.map(controller => controller.run_time).sorted()
+  expect run_times[9] - run_times[0] <= 10 + 3
+}
