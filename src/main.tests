@@ -133,6 +133,30 @@ test "a crash is covered, and a unit that is cut off cools" with scenarios {
   )
 }
 
+test "a handover is reported even if the old unit has to cool on" with scenarios {
+  expect_output(
+    "--units 3 --need 2 --turn 10m --for 6m --crash 2@288s+20s",
+    """
+      2 of 3 units must run, in turns of 10m. All are cooling at the start.
+      00:00:17  unit 3 was extra, and stands down
+      00:04:48  unit 2 crashes
+      00:04:48  SHORT: 1 cooling, 2 needed
+      00:05:01  unit 3 starts, to relieve unit 1
+      00:05:01  cooling is restored, after 13s short
+      00:05:02  HANDOVER: unit 1 is relieved by unit 3, but cools on: a running unit is silent
+      00:05:08  unit 2 returns, and cools
+      00:05:25  unit 1 was extra, and stands down
+      After 6m:
+        unit 1 ran for 5m 25s
+        unit 2 ran for 5m 40s
+        unit 3 ran for 1m 16s
+        2,120 messages: 0 lost, 0 delayed, 0 repeated
+        1 handover
+        short of cooling 1 time, for 13s in all and 13s at most
+      """,
+  )
+}
+
 test "units that are cut off together cover for the running ones" with scenarios {
   expect_output(
     "--units 4 --need 2 --turn 10m --for 2m --cut 3,4@30s+20s",
