@@ -146,9 +146,11 @@ pub fn Cluster.send(edit self, from: Unit, to: Unit, now: Seconds, arrives_at: S
 pub fn Cluster.advance(edit self, now: Seconds) -> List<(Unit, Change)> {
   require now >= @clock
 
-  // When a unit rests in a handover, its replacement is really running, and for it alone.
+  // In a handover, the replacement is really running, and for this unit alone.
   claim every (unit, change) in result {
-    if change is :relieved_by(other) { other != unit and is_running_for(@controllers[other], unit) }
+    if change.replacement() is some(other) {
+      other != unit and is_running_for(@controllers[other], unit)
+    }
   }
 
   // No unit goes from a duty straight to rest without such a handover.

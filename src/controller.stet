@@ -29,6 +29,14 @@ pub type Change =
   | superseded_by(Unit)  // It cools on as an extra, since this unit now has its duty.
   | stood_down           // It was extra, and rests.
 
+// Returns the unit that took the job, if this change is a handover.
+pub fn Change.replacement(self) -> Unit? {
+  match self {
+    :relieved_by(other) => other
+    :relieving(_) | :lost_contact | :covering | :took_duty | :superseded_by(_) | :stood_down => none
+  }
+}
+
 pub type Controller {
   pub readonly unit: Unit,
   pub readonly policy: Policy,
@@ -239,7 +247,14 @@ pub fn Controller.receive(edit self, message: Message, now: Seconds) -> Change? 
   claim if (old @role) is :extra(_) { @role == old @role }
   claim @role == old @role or not @is_cooling() or @is_needed(now)
 
-  // A handover is reported exactly when a unit rests.
+  // Whenever the job passes on a good confirmation, that's reported as a handover. Nothing else is.
+  spec is_confirmed = (old self).requests() is some(request)
+    and message.confirms == request
+    and message.from == request.to
+    and now - request.asked_at <= (old @policy).timeout
+  claim result?.replacement() == if is_confirmed and @duty() is none { message.from } else { none }
+
+  // A unit is reported to rest exactly when it does.
   claim (result is :relieved_by(_)) == ((old self).is_cooling() and not @is_cooling())
 
   if not @peers.hear(message, now) { return none }
@@ -337,7 +352,7 @@ pub fn Controller.tick(edit self, now: Seconds) -> Change? {
   }
 
   claim if (old self).duty() is some(had) { @duty() == had }
-  claim @confirms() == (old self).confirms()
+  claim @confirms() == (old self).confirms() and result?.replacement() is none
   claim keeps_promises(old self, self, now) and @started_for == old @started_for
   claim if (old self).turn_ends_at() is some(end) { @turn_ends_at() == end }
 

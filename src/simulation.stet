@@ -59,7 +59,7 @@ pub fn Simulation.step(edit self) -> List<Event> {
 
   var events = @apply_outages()
   for (unit, change) in @cluster.advance(@now) {
-    if change is :relieved_by(_) { @totals.handovers += 1 }
+    if change.replacement() is not none { @totals.handovers += 1 }
     events.push(:changed(unit, change))
   }
 
@@ -69,7 +69,9 @@ pub fn Simulation.step(edit self) -> List<Event> {
   events
 }
 
-spec fn is_handover(event: Event) -> Bool { event is :changed(_, :relieved_by(_)) }
+spec fn is_handover(event: Event) -> Bool {
+  event is :changed(_, change) and change.replacement() is not none
+}
 
 fn Simulation.apply_outages(edit self) -> List<Event> {
   var events = List<Event>()

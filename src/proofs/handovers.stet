@@ -45,7 +45,7 @@ spec fn is_honored(
   policy: Policy,
   now: Seconds,
 ) -> Bool {
-  if change is :relieved_by(other) {
+  if change.replacement() is some(other) {
     other != unit
       and other < controllers.size
       and controllers[other].started_for is some(request)
