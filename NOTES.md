@@ -29,8 +29,9 @@
   few seconds apart. Whoever has waited longest goes first. If turns end faster than that, they all
   run long.
 - A confirmation is stale unless it answers the unit's latest request within a timeout of the asking.
-- A relieved unit cools on as an extra if its confirmation was stale or another running unit is
-  silent. The report says who has its job, and doesn't count that as a handover.
+- A relieved unit cools on as an extra if another running unit is silent. That's still a handover.
+- So does a unit whose confirmation was stale. The report says who has its job, and doesn't count
+  that as a handover.
 - A unit that covers for a silent one takes over its duty after a second timeout, and starts a full
   turn. The silent unit becomes extra when it's back. If it's heard sooner, it keeps its duty. It
   may also get its duty back if the other never heard it in that duty, or has restarted since.

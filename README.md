@@ -63,7 +63,7 @@ the simulator. NOTES.md has the decisions that the spec left open.
 controllers crash:
 - The room is never short by more units than have a controller down. So with no controller down,
   it's never short.
-- When a unit rests in a handover, its replacement really is running, unless it has crashed.
+- In every handover, the replacement really is running, unless it has crashed.
 - That replacement last started for this very unit, and has to rest before it can start for another.
   So one replacement never relieves two units.
 - A unit with no peer in contact is cooling, unless its controller is down.
@@ -77,6 +77,8 @@ controllers crash:
   and answers the latest request within a timeout.
 - Otherwise it rests only if it has no duty, hasn't been needed for a timeout, and each slot has a
   peer in contact that says it's on duty there. Then it does rest.
+- It reports a handover exactly when its job passes on a confirmation in time, even if it has to
+  cool on for a silent unit.
 - A repeated, overtaken or late message doesn't count as contact, and doesn't change what it does.
 - It asks for relief once its turn is over, if there's anyone to ask, and not before. It asks the
   peer that reported the fewest running hours, of those in contact that last said they were on

@@ -26,7 +26,7 @@ type Delay = Int where 0 <= it <= 4
 
 // What the auditor has seen of one unit.
 type Record {
-  started_for: Unit? = none,  // whom it started for, until that unit rests
+  started_for: Unit? = none,  // whom it started for, until that unit is relieved
   started_at: Seconds = 0,
   rested_at: Seconds = 0,
   arrivals: Set<Seconds> = Set(),
@@ -193,12 +193,12 @@ fn Audit.check_change(edit self, unit: Unit, change: Change) {
       @records[unit].started_at = @now
       @records[unit].turn_ends_at = @now + @cluster.policy.turn
     }
-    :relieved_by(replacement) => {
+    :relieved_by(replacement) | :relieved_but_needed(replacement) => {
       // The replacement started for this unit, lately, and hasn't relieved another or rested since.
       expect @records[replacement].started_for.take() == unit
       expect @now - @records[replacement].started_at <= @cluster.policy.timeout
       expect @cluster.controllers[replacement].is_cooling()
-      @records[unit].rested_at = @now
+      if change is :relieved_by(_) { @records[unit].rested_at = @now }
     }
     :stood_down => @records[unit].rested_at = @now
     :took_duty => @records[unit].turn_ends_at = @now + @cluster.policy.turn

@@ -21,18 +21,19 @@ type Role = standby | extra(Extra) | on_duty(Turn)
 
 // A change in what a unit is doing.
 pub type Change =
-  | relieving(Unit)      // It started cooling, at this unit's request.
-  | relieved_by(Unit)    // It rests, since this unit has confirmed.
-  | lost_contact         // It started cooling, since every peer is silent.
-  | covering             // It started cooling, since a running unit is silent.
-  | took_duty            // It was extra, and has begun a turn in a silent unit's place.
-  | superseded_by(Unit)  // It cools on as an extra, since this unit now has its duty.
-  | stood_down           // It was extra, and rests.
+  | relieving(Unit)            // It started cooling, at this unit's request.
+  | relieved_by(Unit)          // It rests, since this unit has confirmed.
+  | relieved_but_needed(Unit)  // This unit has confirmed, but it cools on for a silent one.
+  | lost_contact               // It started cooling, since every peer is silent.
+  | covering                   // It started cooling, since a running unit is silent.
+  | took_duty                  // It was extra, and has begun a turn in a silent unit's place.
+  | superseded_by(Unit)        // It cools on as an extra, since this unit now has its duty.
+  | stood_down                 // It was extra, and rests.
 
 // Returns the unit that took the job, if this change is a handover.
 pub fn Change.replacement(self) -> Unit? {
   match self {
-    :relieved_by(other) => other
+    :relieved_by(other) | :relieved_but_needed(other) => other
     :relieving(_) | :lost_contact | :covering | :took_duty | :superseded_by(_) | :stood_down => none
   }
 }
@@ -233,14 +234,15 @@ pub fn Controller.receive(edit self, message: Message, now: Seconds) -> Change? 
     (@duty() is none) == theirs.supersedes(had)
   }
 
+  spec is_confirmed = (old self).requests() is some(request)
+    and message.confirms == request
+    and message.from == request.to
+    and now - request.asked_at <= (old @policy).timeout
+
   // A confirmation that's in time does put the unit to rest, but never while a slot is vacant.
   claim if (old self).is_cooling() and @peers.vacancies(now) > 0 { @is_cooling() }
-  claim if (old self).requests() is some(request) and @duty() is none {
-    (not @is_cooling())
-      == (message.confirms == request
-        and message.from == request.to
-        and now - request.asked_at <= @policy.timeout
-        and @peers.vacancies(now) == 0)
+  claim if (old self).requests() is not none and @duty() is none {
+    (not @is_cooling()) == (is_confirmed and @peers.vacancies(now) == 0)
   }
 
   // No message hastens or puts off an extra's standing down, and a new extra waits in full.
@@ -248,10 +250,6 @@ pub fn Controller.receive(edit self, message: Message, now: Seconds) -> Change? 
   claim @role == old @role or not @is_cooling() or @is_needed(now)
 
   // Whenever the job passes on a good confirmation, that's reported as a handover. Nothing else is.
-  spec is_confirmed = (old self).requests() is some(request)
-    and message.confirms == request
-    and message.from == request.to
-    and now - request.asked_at <= (old @policy).timeout
   claim result?.replacement() == if is_confirmed and @duty() is none { message.from } else { none }
 
   // A unit is reported to rest exactly when it does.
@@ -277,14 +275,19 @@ pub fn Controller.receive(edit self, message: Message, now: Seconds) -> Change? 
     :on_duty(turn) => {
       if not theirs.supersedes(turn.duty) { return none }
 
-      // While another slot is vacant, the room needs this unit even though it has been relieved.
-      if @is_confirmation(message, now) and @peers.count_vacancies(now) == 0 {
-        @role = :standby
-        return :relieved_by(message.from)
+      if not @is_confirmation(message, now) {
+        @role = extra_from(now)
+        return :superseded_by(message.from)
       }
 
-      @role = extra_from(now)
-      :superseded_by(message.from)
+      // While another slot is vacant, the room needs this unit even though it has been relieved.
+      if @peers.count_vacancies(now) > 0 {
+        @role = extra_from(now)
+        return :relieved_but_needed(message.from)
+      }
+
+      @role = :standby
+      :relieved_by(message.from)
     }
   }
 }

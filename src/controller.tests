@@ -283,7 +283,7 @@ test "a relieved unit doesn't rest while another slot is vacant" {
   bench.run_to(50, [0, 2])
   expect bench.send(0, 2) == :relieving(0)
   bench.now += 2
-  expect bench.send(2, 0) == :superseded_by(2)
+  expect bench.send(2, 0) == :relieved_but_needed(2)
 
   bench.run_to(70, [0, 2])
   expect bench.units[0].duty()?.slot == 1

@@ -145,9 +145,9 @@ test "a handover is reported even if the old unit has to cool on" with scenarios
       00:05:01  cooling is restored, after 13s short
       00:05:02  HANDOVER: unit 1 is relieved by unit 3, but cools on: a running unit is silent
       00:05:08  unit 2 returns, and cools
-      00:05:25  unit 1 was extra, and stands down
+      00:05:24  unit 1 was extra, and stands down
       After 6m:
-        unit 1 ran for 5m 25s
+        unit 1 ran for 5m 24s
         unit 2 ran for 5m 40s
         unit 3 ran for 1m 16s
         2,120 messages: 0 lost, 0 delayed, 0 repeated

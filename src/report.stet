@@ -44,6 +44,9 @@ fn describe_change(unit: Str, change: Change) -> Text {
   match change {
     :relieving(other) => "{unit} starts, to relieve {name(other)}"
     :relieved_by(other) => "HANDOVER: {unit} rests, relieved by {name(other)}"
+    :relieved_but_needed(other) => {
+      "HANDOVER: {unit} is relieved by {name(other)}, but cools on: a running unit is silent"
+    }
     :lost_contact => "{unit} starts: it has lost contact with its peers"
     :covering => "{unit} starts: a running unit is silent"
     :took_duty => "{unit} begins a turn in a silent unit's place"

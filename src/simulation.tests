@@ -21,7 +21,8 @@ test "the events tell the whole run, and the totals agree with them" (seed: u32,
           expect cooling.has(unit)
           cooling.retain(other => other != unit)
         }
-        :changed(unit, :took_duty | :superseded_by(_)) => expect cooling.has(unit)
+        :changed(unit, :took_duty | :superseded_by(_) | :relieved_but_needed(_)) =>
+          expect cooling.has(unit)
         :crashed(unit) => cooling.retain(other => other != unit)
         :short(count) => reported_short = count
         :restored(after) => {
@@ -31,7 +32,7 @@ test "the events tell the whole run, and the totals agree with them" (seed: u32,
         :cut_off(_) | :reconnected(_) => {}
       }
 
-      if event is :changed(_, :relieved_by(_)) { handovers += 1 }
+      if event is :changed(_, :relieved_by(_) | :relieved_but_needed(_)) { handovers += 1 }
     }
 
     for unit in 0..4 { expect cooling.has(unit) == run.cluster.is_cooling(unit) }
