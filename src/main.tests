@@ -311,3 +311,18 @@ test "settings that make no sense are refused" with scenarios {
   refused = each(Refused.all)
   expect_refusal(refused.arguments, refused.message)
 }
+
+test "a unit isn't said to be reconnected while another cut still holds it" with scenarios {
+  scenarios.run(main, autostart: false, () => {
+    report = run_command("--units 3 --need 1 --for 8m --cut 3@1m+5m --cut 3@2m+1m").stdout
+    expect report.lines().filter(line => line.contains("reconnects"))
+      == ["00:06:00  the network reconnects unit 3"]
+  })
+}
+
+test "a cut that would separate nobody is refused" with scenarios {
+  expect_refusal(
+    "--units 3 --for 4m --cut 1,2,3@1m+2m",
+    "--cut must leave a unit on the other side",
+  )
+}
