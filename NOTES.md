@@ -40,4 +40,6 @@
 - Running hours, the duty and the end of its turn survive a crash, and the clock keeps going. What
   was heard doesn't, so a restarted controller takes a timeout to notice a silent unit.
 - A cut stops the messages that are sent during it, which count as lost. Those on their way arrive.
+- Units that are cut off together can still reach each other, so a cut around all of them is refused.
+  Where cuts overlap, a unit is reported as reconnected when the last that names it ends.
 - A run exits with 0 even if the room was short, and with 2 for a wrong option.

@@ -106,6 +106,6 @@ its own record of hours, turns and who can reach whom, and checks what the units
   hours when it last got word through.
 - Once the faults end, the extras stand down and turns go on, to the least worn units.
 
-Other tests cover that the printed report has every handover and shortage, that each message arrives
+Other tests cover that the printed report has every handover and shortage, what it says of cuts, that each message arrives
 when the simulated network says, the rates of faults, the options, the shorter first turns, even
 wear, that a unit which waits for relief gets it, and which of two duties is the newer.

@@ -34,7 +34,8 @@ data Options {
     timeout.seconds() >= shortest_timeout, "--timeout must be at least 3s",
     turn > timeout, "--turn must be longer than --timeout",
     (crash + cut).all(span => span.units.all(unit => unit < units)),
-    "--crash or --cut names a unit that isn't there"
+    "--crash or --cut names a unit that isn't there",
+    cut.all(span => span.units.size < units), "--cut must leave a unit on the other side"
 
 Options is cli.Cli {
   length as "--for TIME", crash as "--crash UNITS@AT+FOR", cut as "--cut UNITS@AT+FOR"

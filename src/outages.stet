@@ -49,14 +49,15 @@ pub data Plan {
   longest: Seconds = 1,  // of the random outages
 }
 
-// The outages as time passes. They may overlap, and a unit is down while any crash includes it.
+// The outages as time passes. They may overlap, so a unit is down while any crash includes it, and
+// cut off while any cut does.
 pub type Outages { plan: Plan, units: Int, rng: random.Rng, pub readonly active: List<Outage> = [] }
 
 pub fn Outages.new(plan: Plan, units: Int, rng: random.Rng) -> Outages {
   Outages { plan, units, rng }
 }
 
-pub data Turnover { ended: List<Outage>, begun: List<Outage> }
+pub data Turnover { reconnected: List<Unit>, begun: List<Outage> }
 
 // Has to be called for each second in turn.
 pub fn Outages.advance(edit self, now: Seconds) -> Turnover {
@@ -70,7 +71,16 @@ pub fn Outages.advance(edit self, now: Seconds) -> Turnover {
 
   @active.retain(outage => not outage.is_over(now))
   @active.extend(begun)
-  Turnover { ended, begun }
+
+  var reconnected = List<Unit>()
+  for outage in ended {
+    if outage.kind is not :cut { continue }
+    for unit in outage.span.units {
+      if not @includes(:cut, unit) { reconnected.push_unique(unit) }
+    }
+  }
+
+  Turnover { reconnected, begun }
 }
 
 fn Outages.strikes(edit self, average_gap: Seconds?) -> Bool {
@@ -84,9 +94,11 @@ fn Outages.draw(edit self, kind: Kind, size: Size, now: Seconds) -> Outage {
 
 fn Outage.is_over(self, now: Seconds) -> Bool { now - @span.from >= @span.length }
 
-pub fn Outages.is_down(self, unit: Unit) -> Bool {
-  @active.any(outage => outage.kind is :crash and outage.span.units.has(unit))
+fn Outages.includes(self, kind: Kind, unit: Unit) -> Bool {
+  @active.any(outage => outage.kind == kind and outage.span.units.has(unit))
 }
+
+pub fn Outages.is_down(self, unit: Unit) -> Bool { @includes(:crash, unit) }
 
 pub fn Outages.separates(self, a: Unit, b: Unit) -> Bool {
   @active.any(

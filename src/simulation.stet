@@ -76,10 +76,7 @@ spec fn is_handover(event: Event) -> Bool {
 fn Simulation.apply_outages(edit self) -> List<Event> {
   var events = List<Event>()
   turnover = @outages.advance(@now)
-  for outage in turnover.ended {
-    if outage.kind is :cut { events.push(:reconnected(outage.span.units)) }
-  }
-
+  if not turnover.reconnected.is_empty() { events.push(:reconnected(turnover.reconnected)) }
   for outage in turnover.begun {
     if outage.kind is :cut { events.push(:cut_off(outage.span.units)) }
   }
