@@ -9,6 +9,10 @@
 - **Does "one replacement never relieves two units" cover extra units?** We take it to be about
   handovers. Several extra units may stand down on the word of the same running units, but each
   needs to hear from as many as the room needs.
+- **How soon must a crash be covered?** It usually takes one timeout. It can take more than two, as
+  units act on word that's up to a timeout old: an extra may stand down for a unit that has stopped,
+  and two standby units may each wait for the other. Starting every standby as soon as a running
+  unit is silent would be quicker, and use more power.
 
 ## Rules that must always hold
 1. Whatever the network does, the room is never short by more units than have a controller down.

@@ -101,11 +101,13 @@ and that a controller sends nothing while it's down, or to itself.
 ## What's only tested
 An auditor puts clusters through random crashes, one-way cuts, losses, delays and repeats. It keeps
 its own record of hours, turns and who can reach whom, and checks what the units really do:
-- No unit rests in a room that's short, except within two timeouts of a crash.
+- No unit rests in a room that's short, except within two timeouts of a crash. That's no guarantee:
+  a test in src/cluster.tests picks just the wrong messages to lose, and it takes two and a half.
 - Every request for relief goes out on time, to the reachable standby that really had the fewest
   hours when it last got word through.
 - Once the faults end, the extras stand down and turns go on, to the least worn units.
 
-Other tests cover that the printed report has every handover and shortage, what it says of cuts, that each message arrives
-when the simulated network says, the rates of faults, the options, the shorter first turns, even
-wear, that a unit which waits for relief gets it, and which of two duties is the newer.
+Other tests cover that the printed report has every handover and shortage, what it says of cuts,
+that each message arrives when the simulated network says, the rates of faults, the options, the
+shorter first turns, even wear, that a unit which waits for relief gets it, and which of two duties
+is the newer.

@@ -220,7 +220,8 @@ fn Audit.check_room(self) {
     expect not @reachable(unit).is_empty()
 
     // Nobody rests in a room that's short, except for two timeouts after a crash. It takes the
-    // second when a replacement crashes with its confirmation on the way.
+    // second when a replacement crashes with its confirmation on the way. It can take longer, as a
+    // test in cluster.tests shows, but random trouble has never come to that.
     if @cluster.count_cooling() < policy.need {
       expect @crashed_at is some(at) and @now - at <= 2 * policy.timeout
     }

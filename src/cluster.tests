@@ -76,3 +76,26 @@ test "a unit that waits for relief gets it before any other gets it twice" (rush
 
   expect rested.size == units
 }
+
+// Unit 1 crashes with its confirmation on the way, so unit 0 rests. Unit 3, which was cut off,
+// misses that and stands down. Unit 2 misses that in turn, and each waits for the other to cover.
+test "several mishaps in a row can leave a crash uncovered for over two timeouts" {
+  var cluster = Cluster(Policy { ..policy, units: 4 }), short = List<Seconds>()
+  for now in 0..150 {
+    if now == 102 { cluster.crash(1) }
+    _ = cluster.advance(now)
+    if cluster.count_cooling() == 0 { short.push(now) }
+
+    for from in 0..4 {
+      for to in 0..4 {
+        is_cut = (from == 3 or to == 3) and 80 <= now < 106
+        is_lost = ((from, to) == (0, 3) and now >= 110) or ((from, to) == (3, 2) and now >= 118)
+        if from == to or cluster.is_down[from] or is_cut or is_lost { continue }
+
+        cluster.send(from, to, now, if (from, to, now) == (1, 0, 101) { 110 } else { now + 1 })
+      }
+    }
+  }
+
+  expect short.first() == 118 and short.last() == 126
+}
