@@ -13,6 +13,14 @@
   units act on word that's up to a timeout old: an extra may stand down for a unit that has stopped,
   and two standby units may each wait for the other. Starting every standby as soon as a running
   unit is silent would be quicker, and use more power.
+- **Is it a handover when a job moves without a good confirmation?** We say no, so a stale
+  confirmation or a takeover gets a line in the report but isn't counted. With `--loss 80` every job
+  moves that way, and the summary says "0 handovers". The summary could count them separately.
+- **Should a unit that cooled alone for hours be given a turn straight away?** It is if it's the
+  only standby. With `--units 2 --need 1 --crash 1@1h+10h`, unit 2 covers for ten hours, rests for
+  two seconds and then relieves unit 1, whose turn ran out while it was down. Pausing a turn during
+  a crash would wear them more evenly.
+- **Is there a most that `--units` may be?** We set none, so a huge number runs out of memory.
 
 ## Rules that must always hold
 1. Whatever the network does, the room is never short by more units than have a controller down.
@@ -30,15 +38,15 @@
 - A tie in running hours goes to the lowest number. Time spent cooling as an extra counts as well.
 - A unit with no standby in reach runs on past its turn.
 - Units whose turns end together all ask the same standby, so they're relieved one after another, a
-  few seconds apart. Whoever has waited longest goes first. If turns end faster than that, they all
-  run long.
+  few seconds apart. Whoever has waited longest goes first. If turns end faster than they can be
+  handed over, they all run long.
 - A confirmation is stale unless it answers the unit's latest request within a timeout of the asking.
-- A relieved unit cools on as an extra if another running unit is silent. That's still a handover.
-- So does a unit whose confirmation was stale. The report says who has its job, and doesn't count
-  that as a handover.
-- A unit that covers for a silent one takes over its duty after a second timeout, and starts a full
-  turn. The silent unit becomes extra when it's back. If it's heard sooner, it keeps its duty. It
-  may also get its duty back if the other never heard it in that duty, or has restarted since.
+- A relieved unit cools on as an extra if its confirmation was stale or another running unit is
+  silent. Only the second counts as a handover.
+- A unit that covers for a silent one takes over its duty after a second timeout, if it has a peer
+  in contact, and starts a full turn. The silent unit becomes extra when it's back. If it's heard
+  sooner, it keeps its duty. It may also get its duty back if the other never heard it in that duty,
+  or has restarted since.
 - A replacement may crash with its confirmation on the way. Nobody can tell, so the old unit rests,
   and the room is short until the silence is noticed.
 - Running hours, the duty and the end of its turn survive a crash, and the clock keeps going. What

@@ -76,10 +76,11 @@ controllers crash:
 - It rests on a message only if that's from the replacement that it asked, says that it's running,
   and answers the latest request within a timeout.
 - Otherwise it rests only if it has no duty, hasn't been needed for a timeout, and each slot has a
-  peer in contact that says it's on duty there. Then it does rest.
+  peer in contact that last said it's on duty there. Then it does rest.
 - It reports a handover exactly when its job passes on a confirmation in time, even if it has to
   cool on for a silent unit.
 - A repeated, overtaken or late message doesn't count as contact, and doesn't change what it does.
+  A restart forgets what was heard, so after one, a repeat counts unless it's also late.
 - It asks for relief once its turn is over, if there's anyone to ask, and not before. It asks the
   peer that reported the fewest running hours, of those in contact that last said they were on
   standby. It drops a request once that has expired, or its unit is no longer one of those.
@@ -92,8 +93,9 @@ controllers crash:
 - It counts each second that it cools, and its messages give its true status, hours and wait.
 - It cools after a restart, and keeps its hours, its duty and the end of its turn.
 
-**Where the proofs stop.** The cluster's proofs take one clock for all controllers, as the simulator
-has. Clocks that disagree are only tested. No proof rules out a panic, such as on overflow.
+**Where the proofs stop.** What a peer in contact last said may be a timeout old. The cluster's
+proofs take one clock for all controllers, as the simulator has. Clocks that disagree are only
+tested. No proof rules out a panic, such as on overflow.
 
 **Checked as it runs:** that the settings make sense, that the cluster's time never runs backward,
 and that a controller sends nothing while it's down, or to itself.

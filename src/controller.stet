@@ -109,7 +109,7 @@ pub fn Controller.restart(edit self, now: Seconds) {
   claim @is_cooling() and @is_needed(now) and @duty() == (old self).duty()
   claim @turn_ends_at() == (old self).turn_ends_at() and @run_time == old @run_time
 
-  // Nothing that was asked or heard before the crash counts after it.
+  // All that was asked or heard before the crash is forgotten.
   claim @requests() is none and @confirms() is none
   claim @peers == Peers(@policy, now)
   claim keeps_promises(old self, self, now)
