@@ -39,8 +39,8 @@ Here unit 1 crashes after two minutes, for three, and later unit 3 is cut off fo
       1 handover
       short of cooling 1 time, for 14s in all and 14s at most
 
-Time and memory grow with the square of `--units`. A year of 4 units takes about 13 seconds, and
-five minutes of 1,000 units take about 30 seconds and 250 MB.
+Time and memory grow with the square of `--units`, which may be up to 1000. A year of 4 units takes
+about 13 seconds, and five minutes of 1,000 units take about 30 seconds and 250 MB.
 
 ## How it works
 - **Contact.** Every second, each controller tells each peer its state, and echoes that peer's latest

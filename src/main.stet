@@ -7,6 +7,7 @@ import ./report
 import ./simulation { Scenario, Simulation }
 
 type Count = Int where it >= 1
+type Units = Int where 1 <= it <= 1000
 
 type Length = Duration where outages.is_whole_seconds(it), "must be whole seconds, and not negative"
 
@@ -15,7 +16,7 @@ type Period = Duration
 
 // Simulates cooling units that take turns, and reports each handover and each shortage of cooling.
 data Options {
-  units: Count = 4,       // how many units share the room
+  units: Units = 4,       // how many units share the room
   need: Count = 2,        // how many of them must run
   turn: Length = 6h,      // how long a turn lasts
   timeout: Length = 15s,  // how long a peer may be silent before contact counts as lost

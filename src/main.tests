@@ -297,14 +297,15 @@ test "with no options, a run is a day without faults" {
   }
 }
 
-table Refused | arguments: Str       | message: Str {
-  too_few     | "--units 2 --need 3" | "--need is more than --units"
-  no_need     | "--need 0"           | "--need must be at least 1"
-  hasty       | "--timeout 2s"       | "--timeout must be at least 3s"
-  short_turn  | "--turn 15s"         | "--turn must be longer than --timeout"
-  stranger    | "--cut 5@1m+1m"      | "--crash or --cut names a unit that isn't there"
-  constant    | "--crash-every 0s"   | "--crash-every: must be whole seconds, and at least 1s"
-  fraction    | "--for 1.5s"         | "--for: must be whole seconds, and not negative"
+table Refused | arguments: Str          | message: Str {
+  too_few     | "--units 2 --need 3"    | "--need is more than --units"
+  too_many    | "--units 1001 --for 1s" | "--units must be 1 to 1000"
+  no_need     | "--need 0"              | "--need must be at least 1"
+  hasty       | "--timeout 2s"          | "--timeout must be at least 3s"
+  short_turn  | "--turn 15s"            | "--turn must be longer than --timeout"
+  stranger    | "--cut 5@1m+1m"         | "--crash or --cut names a unit that isn't there"
+  constant    | "--crash-every 0s"      | "--crash-every: must be whole seconds, and at least 1s"
+  fraction    | "--for 1.5s"            | "--for: must be whole seconds, and not negative"
 }
 
 test "settings that make no sense are refused" with scenarios {

@@ -13,6 +13,9 @@ expect_line '  never short of cooling'
 "$PROGRAM" --units 100 --need 40 --turn 20m --for 1h > out
 expect_line '  never short of cooling'
 
+"$PROGRAM" --units 1000 --need 998 --for 20s > out
+expect_line '00:00:17  unit 1000 was extra, and stands down'
+
 "$PROGRAM" --units 6 --need 3 --turn 1h --for 7d --loss 50 --repeat 30 --delay 10s > out
 expect_line '  never short of cooling'
 
