@@ -15,12 +15,14 @@ type Trouble {
   delay: Delay,
   has_crashes: Bool,
   has_cuts: Bool,
+  min_rest: Rest?,
 }
 
 type Units = Int where 2 <= it <= 6
 type Spares = Int where 0 <= it <= 5
 type Timeout = Int where 3 <= it <= 10
 type Timeouts = Int where 1 <= it <= 5
+type Rest = Int where 1 <= it <= 60
 type Loss = Int where 0 <= it <= 50
 type Delay = Int where 0 <= it <= 4
 
@@ -44,6 +46,7 @@ type Dispatch {
   sent_at: Seconds,
   echo: Seconds?,
   was_resting: Bool,
+  was_rested: Bool,
   run_time: Seconds,
 }
 
@@ -63,6 +66,7 @@ fn Audit.new(trouble: Trouble) -> Audit {
     need: trouble.units - trouble.spares % trouble.units,
     turn: trouble.timeout * trouble.turn_in_timeouts + 1,
     timeout: trouble.timeout,
+    min_rest: trouble.min_rest else 0,
   }
 
   // The first turns end at even intervals, and the last of them is a full one.
@@ -140,6 +144,7 @@ fn Audit.send(edit self, from: Unit, to: Unit, delay: Seconds) {
     sent_at: @now,
     echo: @records[from].latest.get(to),
     was_resting: @is_resting(from),
+    was_rested: @is_resting(from) and @has_had_its_rest(from),
     run_time: @records[from].run_time,
   }
 
@@ -169,7 +174,8 @@ fn Audit.reachable(self, unit: Unit) -> List<Dispatch> {
   @records[unit].in_time.values().filter(dispatch => @is_in_time(dispatch))
 }
 
-// A unit has a request out exactly when its turn is over and a standby is in reach.
+// Once its turn is over, a unit keeps to a request that could be accepted, or else asks the least
+// worn standby in reach, if that one is rested.
 fn Audit.check_request(edit self, unit: Unit) {
   request = @cluster.controllers[unit].requests()
   earlier = replace(edit @records[unit].request, request)
@@ -178,17 +184,20 @@ fn Audit.check_request(edit self, unit: Unit) {
   if not is_over or standbys.is_empty() {
     expect request is none
   } else if request is some(open) and open == earlier {
-    expect standbys.any(peer => peer.from == open.to)
+    expect standbys.any(peer => peer.from == open.to and peer.was_rested)
     expect @now - open.asked_at <= @cluster.policy.timeout
+  } else if standbys.min_by(peer => (peer.run_time, peer.from)) is some(least_worn)
+      and least_worn.was_rested {
+    expect request == Handover { from: unit, to: least_worn.from, asked_at: @now }
   } else {
-    least_worn = standbys.min_by(peer => (peer.run_time, peer.from))
-    expect request == least_worn.map(peer => Handover { from: unit, to: peer.from, asked_at: @now })
+    expect request is none
   }
 }
 
 fn Audit.check_change(edit self, unit: Unit, change: Change) {
   match change {
     :relieving(other) => {
+      expect @has_had_its_rest(unit)
       @records[unit].started_for = other
       @records[unit].started_at = @now
       @records[unit].turn_ends_at = @now + @cluster.policy.turn
@@ -208,6 +217,10 @@ fn Audit.check_change(edit self, unit: Unit, change: Change) {
 
 fn Audit.is_resting(self, unit: Unit) -> Bool {
   not @cluster.is_down[unit] and not @cluster.is_cooling(unit)
+}
+
+fn Audit.has_had_its_rest(self, unit: Unit) -> Bool {
+  @now - @records[unit].rested_at >= @cluster.policy.min_rest
 }
 
 fn Audit.check_room(self) {
@@ -253,7 +266,7 @@ test "when trouble ends, extras stand down and turns go to the least worn" (trou
   for _ in 0..(5 * policy.timeout + 10) { _ = audit.step(loss: 0, delay: 0) }
 
   var handovers = 0
-  for _ in 0..(2 * policy.turn + 5) {
+  for _ in 0..(2 * policy.turn + policy.min_rest + 5) {
     before = audit.cluster.controllers.map(controller => controller.run_time)
     changes = audit.step(loss: 0, delay: 0)
     for (unit, change) in changes {

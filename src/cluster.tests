@@ -26,6 +26,11 @@ test "a cluster settles, and hands over two seconds after a turn ends" {
   expect cluster.count_cooling() == 1
 }
 
+test "a replacement starts two seconds after its rest is complete" {
+  var cluster = Cluster(Policy { ..policy, min_rest: 120 })
+  expect cluster.run(0, 150)[2..] == [(134, 1, :relieving(0)), (135, 0, :relieved_by(1))]
+}
+
 test "a crash leaves the room short until the silence is noticed" {
   var cluster = Cluster(policy)
   _ = cluster.run(0, 50)
@@ -40,16 +45,18 @@ test "a crash leaves the room short until the silence is noticed" {
 
 // A room whose turns may end faster than they can be handed over. Nothing is lost, but some units
 // are slower to be heard than others.
-type Rush { need: Need, spares: Spares, turn: Turn, lags: [Lag; 10] }
+type Rush { need: Need, spares: Spares, turn: Turn, min_rest: Rest, lags: [Lag; 10] }
 
 type Need = Int where 1 <= it <= 8
 type Spares = Int where 1 <= it <= 2
 type Turn = Int where 8 <= it <= 30
+type Rest = Int where 0 <= it <= 8
 type Lag = Int where 1 <= it <= 3
 
 test "a unit that waits for relief gets it before any other gets it twice" (rush: Rush) {
   units = rush.need + rush.spares
-  var cluster = Cluster(Policy { units, need: rush.need, turn: rush.turn, timeout: 7 })
+  var cluster =
+    Cluster(Policy { units, need: rush.need, turn: rush.turn, timeout: 7, min_rest: rush.min_rest })
   var passed_by = Map<Int, Set<Int>>(), rested = Set<Int>()
   for now in 0..200 {
     for (unit, change) in cluster.advance(now) {

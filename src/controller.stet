@@ -17,7 +17,7 @@ data Extra {
   alone_at: Seconds,   // the last time that it had no peer in contact, or else when it became extra
 }
 
-type Role = standby | extra(Extra) | on_duty(Turn)
+type Role = standby(since: Seconds) | extra(Extra) | on_duty(Turn)
 
 // A change in what a unit is doing.
 pub type Change =
@@ -64,7 +64,7 @@ pub type Controller {
 pub spec fn Controller.honors(self, request: Handover) -> Bool {
   expires_at = request.asked_at + @policy.timeout
   request.to == @unit and @started_for == request and match @role {
-    :standby => false
+    :standby(_) => false
     :extra(extra) => extra.needed_at >= request.asked_at
     :on_duty(turn) => turn.ends_at > expires_at
   }
@@ -117,11 +117,20 @@ pub fn Controller.restart(edit self, now: Seconds) {
   @peers = Peers(@policy, now)
   @role = match @role {
     :on_duty(turn) => :on_duty(Turn { duty: turn.duty, ends_at: turn.ends_at })
-    :standby | :extra(_) => extra_from(now)
+    :standby(_) | :extra(_) => extra_from(now)
   }
 }
 
-pub fn Controller.is_cooling(self) -> Bool { @role is not :standby }
+pub fn Controller.is_cooling(self) -> Bool { @role is not :standby(_) }
+
+// Whether the unit is on standby, and has been off for long enough to relieve another.
+spec fn Controller.is_rested(self, now: Seconds) -> Bool {
+  @role is :standby(since) and now - since >= @policy.min_rest
+}
+
+fn rest_left(since: Seconds, policy: Policy, now: Seconds) -> Seconds {
+  max(policy.min_rest - (now - since), 0)
+}
 
 pub fn Controller.duty(self) -> Duty? {
   if @role is :on_duty(turn) { turn.duty } else { none }
@@ -143,9 +152,9 @@ pub fn Controller.message_to(self, to: Unit, now: Seconds) -> Message {
   // Only a running unit confirms.
   claim result.confirms == @confirms() and (result.confirms is none or @is_cooling())
 
-  // A unit gives its true status, hours and wait for relief.
+  // A unit gives its true status, rest, hours and wait for relief.
   claim match result.status {
-    :standby => not @is_cooling()
+    :standby(left) => @role is :standby(since) and left == max(since + @policy.min_rest - now, 0)
     :extra => @is_cooling() and @duty() is none
     :on_duty(duty) => @is_cooling() and @duty() == duty
   }
@@ -156,7 +165,7 @@ pub fn Controller.message_to(self, to: Unit, now: Seconds) -> Message {
   claim result.sent_at == now and result.echo == @peers.echo_for(to)
 
   status: Status = match @role {
-    :standby => :standby
+    :standby(since) => :standby(rest_left: rest_left(since, @policy, now))
     :extra(_) => :extra
     :on_duty(turn) => :on_duty(turn.duty)
   }
@@ -213,10 +222,16 @@ pub fn Controller.receive(edit self, message: Message, now: Seconds) -> Change? 
   claim is_fresh or @role == old @role
   claim @run_time == old @run_time
 
-  // A standby unit that's asked starts, for a full turn, unless another unit has waited longer. No
+  // No message starts a unit before it's rested, or moves the beginning of its rest.
+  claim if (old @role) is :standby(since) and now - since < @policy.min_rest { @role == old @role }
+  claim if @role is :standby(since) {
+    @role == old @role or ((old self).is_cooling() and since == now)
+  }
+
+  // A rested unit that's asked starts, for a full turn, unless another unit has waited longer. No
   // message moves a turn's end.
   claim if is_fresh
-      and not (old self).is_cooling()
+      and (old self).is_rested(now)
       and message.status is :on_duty(theirs)
       and message.requests is some(request)
       and request.to == @unit
@@ -259,9 +274,12 @@ pub fn Controller.receive(edit self, message: Message, now: Seconds) -> Change? 
   :on_duty(theirs) = message.status else return none
 
   match @role {
-    :standby => {
+    :standby(since) => {
       request = try message.requests
       if request.to != @unit { return none }
+
+      // The asker may have missed that this unit has run again since it said that it was rested.
+      if rest_left(since, @policy, now) > 0 { return none }
 
       // Without a queue, the units whose messages come first could take every rest.
       if @peers.has_longer_wait(message.overdue, now) { return none }
@@ -286,7 +304,7 @@ pub fn Controller.receive(edit self, message: Message, now: Seconds) -> Change? 
         return :relieved_but_needed(message.from)
       }
 
-      @role = :standby
+      @role = :standby(since: now)
       :relieved_by(message.from)
     }
   }
@@ -354,6 +372,11 @@ pub fn Controller.tick(edit self, now: Seconds) -> Change? {
       and result == :stood_down
   }
 
+  // A rest is timed from the second that the unit stops.
+  claim if @role is :standby(since) {
+    @role == old @role or ((old self).is_cooling() and since == now)
+  }
+
   claim if (old self).duty() is some(had) { @duty() == had }
   claim @confirms() == (old self).confirms() and result?.replacement() is none
   claim keeps_promises(old self, self, now) and @started_for == old @started_for
@@ -372,20 +395,21 @@ pub fn Controller.tick(edit self, now: Seconds) -> Change? {
       and @peers.least_worn_standby(now) == request.to
   }
 
-  // Once the turn is over, a request stands only while it's in time and its unit is a reachable
-  // standby, so a unit never waits for one that can't accept.
+  // Once the turn is over, a request stands only while it's in time and its unit is a reachable,
+  // rested standby, so a unit never waits for one that can't accept.
   claim if @requests() is some(request) and @turn_ends_at() is some(end) and now >= end {
-    now - request.asked_at <= @policy.timeout
-      and @peers.standby_run_time(request.to, now) is not none
+    now - request.asked_at <= @policy.timeout and @peers.says_rested(request.to, now)
   }
 
-  // Nor does a unit run on without asking, if there's anyone to ask.
-  claim if (old @role) is :on_duty(turn) and now >= turn.ends_at {
-    @requests() is not none or @peers.least_worn_standby(now) is none
+  // Nor does a unit run on without asking, if the least worn standby has said that it's rested.
+  claim if (old @role) is :on_duty(turn)
+      and now >= turn.ends_at
+      and @peers.least_worn_standby(now) is some(chosen) {
+    @requests() is not none or not @peers.says_rested(chosen, now)
   }
 
   change = match @role {
-    :standby => @tick_on_standby(now)
+    :standby(_) => @tick_on_standby(now)
     :extra(extra) => @tick_as_extra(extra, now)
     :on_duty(turn) => {
       if now >= turn.ends_at {
@@ -434,7 +458,7 @@ fn Controller.tick_as_extra(edit self, extra: Extra, now: Seconds) -> Change? {
   if now - extra.needed_at <= @policy.timeout { return none }
   if not @peers.fill_every_slot(@policy.need, now) { return none }
 
-  @role = :standby
+  @role = :standby(since: now)
   :stood_down
 }
 
@@ -447,13 +471,15 @@ fn Controller.duty_to_take(self, extra: Extra, now: Seconds) -> Duty? {
   Duty { slot, term: latest_term + 1, holder: @unit }
 }
 
-// Keeps to the open request while its unit could still accept it, and otherwise chooses afresh.
+// Keeps to the open request while its unit could still accept it, and otherwise chooses afresh. If
+// the least worn standby isn't rested, this unit waits for it and asks nobody.
 fn Controller.request_for_relief(self, now: Seconds) -> Handover? {
   if @requests() is some(request)
       and is_open(request, @policy, now)
-      and @peers.standby_run_time(request.to, now) is not none {
+      and @peers.says_rested(request.to, now) {
     return request
   }
 
-  Handover { from: @unit, to: try @peers.least_worn_standby(now), asked_at: now }
+  to = try @peers.least_worn_standby(now)
+  if @peers.says_rested(to, now) { Handover { from: @unit, to, asked_at: now } } else { none }
 }

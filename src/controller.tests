@@ -3,8 +3,8 @@ type Bench { units: List<Controller>, now: Seconds = 0 }
 
 fn clock_offset(unit: Unit) -> Seconds { [700, -5000, 90_000, 0, 31][unit] }
 
-fn Bench.new(units: Size, need: Size) -> Bench {
-  policy = Policy { units, need, turn: 100, timeout: 10 }
+fn Bench.new(units: Size, need: Size, min_rest: Seconds = 0) -> Bench {
+  policy = Policy { units, need, turn: 100, timeout: 10, min_rest }
   Bench { units: List.filled_by(units, unit => Controller(unit, policy, clock_offset(unit))) }
 }
 
@@ -287,4 +287,34 @@ test "a relieved unit doesn't rest while another slot is vacant" {
 
   bench.run_to(70, [0, 2])
   expect bench.units[0].duty()?.slot == 1
+}
+
+test "a unit runs on for the least worn standby, even if another is rested" {
+  // Unit 1 stands down at 11, and unit 2 at 12.
+  var bench = Bench(3, need: 1, min_rest: 120)
+  bench.units[1].run_time = 5
+  bench.run_to(131, [0, 1, 2])
+  expect bench.message(1, 0).status == :standby(rest_left: 0)
+  expect bench.message(2, 0).status == :standby(rest_left: 1)
+  expect bench.units[0].requests() is none
+
+  bench.run_to(132, [0, 1, 2])
+  expect bench.units[0].requests()?.to == 2
+}
+
+test "a unit that has run since it said that it was rested doesn't accept a request" {
+  var bench = Bench(3, need: 1, min_rest: 50)
+  bench.run_to(100, [0, 1, 2])
+  bench.units[1].role = :standby(since: 52 + clock_offset(1))
+  expect bench.send(0, 1) is none
+  expect bench.send(0, 1) == :relieving(0)
+}
+
+test "a request is dropped once its unit says that it isn't rested" {
+  var bench = Bench(3, need: 1, min_rest: 50)
+  bench.run_to(100, [0, 1, 2])
+  expect bench.units[0].requests()?.to == 1
+  bench.units[1].role = :standby(since: 100 + clock_offset(1))
+  bench.run_to(101, [0, 1, 2])
+  expect bench.units[0].requests() is none
 }

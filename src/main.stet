@@ -20,6 +20,7 @@ data Options {
   need: Count = 2,        // how many of them must run
   turn: Length = 6h,      // how long a turn lasts
   timeout: Length = 15s,  // how long a peer may be silent before contact counts as lost
+  min_rest: Length = 0s,  // how long a unit must be off before it relieves another
   length: Length = 24h,   // how much time to simulate
   loss: Percent = 0,      // the percentage of messages that are lost
   repeat: Percent = 0,    // the percentage of messages that arrive twice
@@ -49,6 +50,7 @@ fn Options.scenario(self) -> Scenario {
       need: @need,
       turn: @turn.seconds(),
       timeout: @timeout.seconds(),
+      min_rest: @min_rest.seconds(),
     },
     faults: Faults { loss: @loss, repeat: @repeat, delay: @delay.seconds() },
     plan: Plan {

@@ -270,10 +270,11 @@ test "the seed decides the run" with scenarios {
 // No two of the values are the same, so that none can stand in for another.
 test "every option reaches the simulation" {
   arguments = "--units 7 --need 3 --turn 2m --timeout 9s --loss 11 --repeat 13 --delay 4s "
-    + "--crash 2@5s+6s --cut 5,6@8s+10s --crash-every 17s --cut-every 19s --outage 23s --seed 29"
+    + "--crash 2@5s+6s --cut 5,6@8s+10s --crash-every 17s --cut-every 19s --outage 23s --seed 29 "
+    + "--min-rest 31s"
 
   expect parse(arguments).scenario() == Scenario {
-    policy: Policy { units: 7, need: 3, turn: 120, timeout: 9 },
+    policy: Policy { units: 7, need: 3, turn: 120, timeout: 9, min_rest: 31 },
     faults: Faults { loss: 11, repeat: 13, delay: 4 },
     plan: Plan {
       outages: [
@@ -305,6 +306,7 @@ table Refused | arguments: Str          | message: Str {
   short_turn  | "--turn 15s"            | "--turn must be longer than --timeout"
   stranger    | "--cut 5@1m+1m"         | "--crash or --cut names a unit that isn't there"
   constant    | "--crash-every 0s"      | "--crash-every: must be whole seconds, and at least 1s"
+  part_rest   | "--min-rest 1.5s"       | "--min-rest: must be whole seconds, and not negative"
   fraction    | "--for 1.5s"            | "--for: must be whole seconds, and not negative"
 }
 

@@ -170,14 +170,21 @@ pub spec fn Peers.count_on_duty(self, now: Seconds) -> Int {
 
 // Returns the running time of a peer that's reachable and on standby.
 pub fn Peers.standby_run_time(self, unit: Unit, now: Seconds) -> Seconds? {
-  claim if @report(unit, now) is some(said) and said.status is :standby {
+  claim if @report(unit, now) is some(said) and said.status is :standby(_) {
     result == said.run_time
   } else {
     result is none
   }
 
   report = try @report(unit, now)
-  if report.status is :standby { report.run_time } else { none }
+  if report.status is :standby(_) { report.run_time } else { none }
+}
+
+// Whether a reachable peer has said that it's on standby and rested.
+pub fn Peers.says_rested(self, unit: Unit, now: Seconds) -> Bool {
+  claim result == (@report(unit, now) is some(said) and said.status is :standby(0))
+
+  @report(unit, now)?.status == :standby(rest_left: 0)
 }
 
 // Returns the reachable standby unit that has run the least. The lowest number wins a tie.
@@ -264,7 +271,7 @@ pub fn Peers.count_ahead_of(self, unit: Unit, run_time: Seconds, now: Seconds) -
     report = @report(other, now) else continue
     count += Int(match report.status {
       :extra => true
-      :standby => (report.run_time, other) < (run_time, unit)
+      :standby(_) => (report.run_time, other) < (run_time, unit)
       :on_duty(_) => false
     })
   }

@@ -1,7 +1,12 @@
 const policy = Policy { units: 4, need: 1, turn: 100, timeout: 10 }
 
 // A message to unit 0, from a peer whose clock is far ahead.
-fn message(from: Unit, echo: Seconds, status: Status = :standby, run_time: Seconds = 0) -> Message {
+fn message(
+  from: Unit,
+  echo: Seconds,
+  status: Status = :standby(rest_left: 0),
+  run_time: Seconds = 0,
+) -> Message {
   Message { from, to: 0, sent_at: 5000 + echo, echo, status, run_time }
 }
 

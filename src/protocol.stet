@@ -11,8 +11,13 @@ pub type Seconds = Int
 pub const shortest_timeout = 3
 
 // The operator's settings, which are the same on every controller.
-pub data Policy { units: Int, need: Int, turn: Seconds, timeout: Seconds }
-  where 1 <= need <= units and shortest_timeout <= timeout < turn
+pub data Policy {
+  units: Int,
+  need: Int,
+  turn: Seconds,
+  timeout: Seconds,
+  min_rest: Seconds = 0,  // how long a unit has to be off before it's rested
+} where 1 <= need <= units and shortest_timeout <= timeout < turn and min_rest >= 0
 
 // The room has one slot for each unit that must run. A duty is a unit's hold on one of them. Lost
 // messages can leave two units in the same slot, and then the term says which is the newer.
@@ -22,8 +27,9 @@ pub fn Duty.supersedes(self, other: Duty) -> Bool {
   @slot == other.slot and (@term > other.term or (@term == other.term and @holder > other.holder))
 }
 
-// An extra unit is cooling as a precaution, without a duty.
-pub type Status = standby | extra | on_duty(Duty)
+// A standby unit is rested once it has no rest left. An extra unit is cooling as a precaution,
+// without a duty.
+pub type Status = standby(rest_left: Seconds) | extra | on_duty(Duty)
 
 // One request for relief. `asked_at` is by the clock of `from`, and tells its requests apart.
 pub data Handover { from: Unit, to: Unit, asked_at: Seconds }
