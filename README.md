@@ -32,9 +32,9 @@ Here unit 1 crashes after two minutes, for three, and later unit 3 is cut off fo
     00:12:31  unit 3 starts, to relieve unit 2
     00:12:32  HANDOVER: unit 2 rests, relieved by unit 3
     After 15m:
-      unit 1 ran for 2m 18s
-      unit 2 ran for 10m 35s
-      unit 3 ran for 3m 49s
+      unit 1 ran for 2m 18s, 2 starts
+      unit 2 ran for 10m 35s, 2 starts
+      unit 3 ran for 3m 49s, 3 starts
       5,040 messages: 240 lost, 0 delayed, 0 repeated
       1 handover
       short of cooling 1 time, for 14s in all and 14s at most

@@ -38,6 +38,16 @@ pub fn Change.replacement(self) -> Unit? {
   }
 }
 
+pub fn Change.is_start(self) -> Bool { self is :relieving(_) | :lost_contact | :covering }
+
+pub fn Change.is_stop(self) -> Bool { self is :relieved_by(_) | :stood_down }
+
+// Whether a start or a stop is reported exactly when there was one.
+spec fn reports_switch(change: Change?, was_cooling: Bool, is_cooling: Bool) -> Bool {
+  (change?.is_start() == true) == (is_cooling and not was_cooling)
+    and (change?.is_stop() == true) == (was_cooling and not is_cooling)
+}
+
 pub type Controller {
   pub readonly unit: Unit,
   pub readonly policy: Policy,
@@ -267,7 +277,8 @@ pub fn Controller.receive(edit self, message: Message, now: Seconds) -> Change? 
   // Whenever the job passes on a good confirmation, that's reported as a handover. Nothing else is.
   claim result?.replacement() == if is_confirmed and @duty() is none { message.from } else { none }
 
-  // A unit is reported to rest exactly when it does.
+  // A unit is reported to start, or to rest, exactly when it does.
+  claim reports_switch(result, (old self).is_cooling(), @is_cooling())
   claim (result is :relieved_by(_)) == ((old self).is_cooling() and not @is_cooling())
 
   if not @peers.hear(message, now) { return none }
@@ -371,6 +382,8 @@ pub fn Controller.tick(edit self, now: Seconds) -> Change? {
       and @peers.count_on_duty(now) >= @policy.need
       and result == :stood_down
   }
+
+  claim reports_switch(result, (old self).is_cooling(), @is_cooling())
 
   // A rest is timed from the second that the unit stops.
   claim if @role is :standby(since) {

@@ -29,9 +29,9 @@ test "a calm run reports each handover" with scenarios {
       00:15:02  unit 2 starts, to relieve unit 3
       00:15:03  HANDOVER: unit 3 rests, relieved by unit 2
       After 16m:
-        unit 1 ran for 11m 1s
-        unit 2 ran for 11m
-        unit 3 ran for 10m 19s
+        unit 1 ran for 11m 1s, 2 starts
+        unit 2 ran for 11m, 2 starts
+        unit 3 ran for 10m 19s, 2 starts
         5,760 messages: 0 lost, 0 delayed, 0 repeated
         3 handovers
         never short of cooling
@@ -45,7 +45,7 @@ test "a lone unit never rests" with scenarios {
     """
       1 of 1 unit must run, in turns of 1m. All are cooling at the start.
       After 1h:
-        unit 1 ran for 1h
+        unit 1 ran for 1h, 1 start
         0 messages: 0 lost, 0 delayed, 0 repeated
         0 handovers
         never short of cooling
@@ -59,8 +59,8 @@ test "when every message is lost, every unit cools" with scenarios {
     """
       1 of 2 units must run, in turns of 1m. All are cooling at the start.
       After 10m:
-        unit 1 ran for 10m
-        unit 2 ran for 10m
+        unit 1 ran for 10m, 1 start
+        unit 2 ran for 10m, 1 start
         1,200 messages: 1,200 lost, 0 delayed, 0 repeated
         0 handovers
         never short of cooling
@@ -77,8 +77,8 @@ test "when every message comes twice, a handover still happens once" with scenar
       00:01:01  unit 2 starts, to relieve unit 1
       00:01:02  HANDOVER: unit 1 rests, relieved by unit 2
       After 1m 40s:
-        unit 1 ran for 1m 2s
-        unit 2 ran for 56s
+        unit 1 ran for 1m 2s, 1 start
+        unit 2 ran for 56s, 2 starts
         200 messages: 0 lost, 0 delayed, 200 repeated
         1 handover
         never short of cooling
@@ -92,8 +92,8 @@ test "when every message is too late, every unit cools" with scenarios {
     """
       1 of 2 units must run, in turns of 1m. All are cooling at the start.
       After 1m 40s:
-        unit 1 ran for 1m 40s
-        unit 2 ran for 1m 40s
+        unit 1 ran for 1m 40s, 1 start
+        unit 2 ran for 1m 40s, 1 start
         200 messages: 0 lost, 200 delayed, 0 repeated
         0 handovers
         never short of cooling
@@ -123,9 +123,9 @@ test "a crash is covered, and a unit that is cut off cools" with scenarios {
       00:12:31  unit 3 starts, to relieve unit 2
       00:12:32  HANDOVER: unit 2 rests, relieved by unit 3
       After 15m:
-        unit 1 ran for 2m 18s
-        unit 2 ran for 10m 35s
-        unit 3 ran for 3m 49s
+        unit 1 ran for 2m 18s, 2 starts
+        unit 2 ran for 10m 35s, 2 starts
+        unit 3 ran for 3m 49s, 3 starts
         5,040 messages: 240 lost, 0 delayed, 0 repeated
         1 handover
         short of cooling 1 time, for 14s in all and 14s at most
@@ -147,9 +147,9 @@ test "a handover is reported even if the old unit has to cool on" with scenarios
       00:05:08  unit 2 returns, and cools
       00:05:24  unit 1 was extra, and stands down
       After 6m:
-        unit 1 ran for 5m 24s
-        unit 2 ran for 5m 40s
-        unit 3 ran for 1m 16s
+        unit 1 ran for 5m 24s, 1 start
+        unit 2 ran for 5m 40s, 2 starts
+        unit 3 ran for 1m 16s, 2 starts
         2,120 messages: 0 lost, 0 delayed, 0 repeated
         1 handover
         short of cooling 1 time, for 13s in all and 13s at most
@@ -171,10 +171,10 @@ test "units that are cut off together cover for the running ones" with scenarios
       00:01:07  unit 3 was extra, and stands down
       00:01:07  unit 4 was extra, and stands down
       After 2m:
-        unit 1 ran for 2m
-        unit 2 ran for 2m
-        unit 3 ran for 40s
-        unit 4 ran for 40s
+        unit 1 ran for 2m, 1 start
+        unit 2 ran for 2m, 1 start
+        unit 3 ran for 40s, 2 starts
+        unit 4 ran for 40s, 2 starts
         1,440 messages: 160 lost, 0 delayed, 0 repeated
         0 handovers
         never short of cooling
@@ -198,9 +198,9 @@ test "a shortage that changes in size is still one shortage" with scenarios {
       00:02:00  cooling is restored, after 1m short
       00:02:16  unit 3 was extra, and stands down
       After 4m:
-        unit 1 ran for 3m
-        unit 2 ran for 3m
-        unit 3 ran for 1m 19s
+        unit 1 ran for 3m, 2 starts
+        unit 2 ran for 3m, 2 starts
+        unit 3 ran for 1m 19s, 2 starts
         1,200 messages: 0 lost, 0 delayed, 0 repeated
         0 handovers
         short of cooling 1 time, for 1m in all and 1m at most
@@ -220,10 +220,73 @@ test "a shortage that outlasts the run is counted" with scenarios {
       00:00:40  unit 1 crashes
       00:00:40  SHORT: 0 cooling, 1 needed
       After 1m:
-        unit 1 ran for 35s
+        unit 1 ran for 35s, 2 starts
         0 messages: 0 lost, 0 delayed, 0 repeated
         0 handovers
         short of cooling 2 times, for 25s in all and 20s at most
+      """,
+  )
+}
+
+test "a unit covers before it's rested, but relieves nobody until it is" with scenarios {
+  expect_output(
+    "--units 4 --need 3 --turn 30m --for 80m --crash 2@12m+45m --min-rest 5m",
+    """
+      3 of 4 units must run, in turns of 30m. All are cooling at the start.
+      00:00:17  unit 4 was extra, and stands down
+      00:10:01  unit 4 starts, to relieve unit 1
+      00:10:02  HANDOVER: unit 1 rests, relieved by unit 4
+      00:12:00  unit 2 crashes
+      00:12:00  SHORT: 2 cooling, 3 needed
+      00:12:14  unit 1 starts: a running unit is silent (EARLY: off for 2m 12s)
+      00:12:14  cooling is restored, after 14s short
+      00:12:30  unit 1 begins a turn in a silent unit's place
+      00:57:00  unit 2 returns, and cools
+      00:57:02  unit 2 cools on as an extra: unit 1 has its job
+      00:57:18  unit 2 was extra, and stands down
+      01:02:20  unit 2 starts, to relieve unit 3
+      01:02:21  HANDOVER: unit 3 rests, relieved by unit 2
+      01:07:23  unit 3 starts, to relieve unit 4
+      01:07:24  HANDOVER: unit 4 rests, relieved by unit 3
+      01:12:26  unit 4 starts, to relieve unit 1
+      01:12:27  HANDOVER: unit 1 rests, relieved by unit 4
+      After 1h 20m:
+        unit 1 ran for 1h 10m 15s, 2 starts, 1 early
+        unit 2 ran for 29m 58s, 3 starts
+        unit 3 ran for 1h 14m 58s, 2 starts
+        unit 4 ran for 1h 5m 14s, 3 starts
+        49,500 messages: 0 lost, 0 delayed, 0 repeated
+        4 handovers
+        short of cooling 1 time, for 14s in all and 14s at most
+      """,
+  )
+}
+
+test "a unit that loses contact starts early, and a turn runs on for the least worn"
+    with scenarios {
+  expect_output(
+    "--units 3 --need 1 --turn 10m --for 15m --cut 2@8m+20s --cut 3@1m+3m --min-rest 5m",
+    """
+      1 of 3 units must run, in turns of 10m. All are cooling at the start.
+      00:00:17  unit 2 was extra, and stands down
+      00:00:17  unit 3 was extra, and stands down
+      00:01:00  the network cuts off unit 3
+      00:01:14  unit 3 starts: it has lost contact with its peers (EARLY: off for 57s)
+      00:04:00  the network reconnects unit 3
+      00:04:17  unit 3 was extra, and stands down
+      00:08:00  the network cuts off unit 2
+      00:08:14  unit 2 starts: it has lost contact with its peers
+      00:08:20  the network reconnects unit 2
+      00:08:37  unit 2 was extra, and stands down
+      00:13:39  unit 2 starts, to relieve unit 1
+      00:13:40  HANDOVER: unit 1 rests, relieved by unit 2
+      After 15m:
+        unit 1 ran for 13m 40s, 1 start
+        unit 2 ran for 2m 1s, 3 starts
+        unit 3 ran for 3m 20s, 2 starts, 1 early
+        5,400 messages: 800 lost, 0 delayed, 0 repeated
+        1 handover
+        never short of cooling
       """,
   )
 }

@@ -1,5 +1,6 @@
 // The words of a run's report. Here units are numbered from 1.
 import ./controller { Change }
+import ./meter { Meter }
 import ./protocol { Policy, Seconds, Unit }
 import ./simulation { Event, Simulation }
 
@@ -28,9 +29,9 @@ pub fn heading(policy: Policy) -> Text {
 
 pub fn event_line(now: Seconds, event: Event, policy: Policy) -> Text {
   text = match event {
-    :changed(unit, change) => describe_change(name(unit), change)
+    :changed(unit, change, early_after) => describe_change(name(unit), change) + mark(early_after)
     :crashed(unit) => "{name(unit)} crashes"
-    :returned(unit) => "{name(unit)} returns, and cools"
+    :returned(unit, early_after) => "{name(unit)} returns, and cools{mark(early_after)}"
     :cut_off(units) => "the network cuts off {names(units)}"
     :reconnected(units) => "the network reconnects {names(units)}"
     :short(cooling) => "SHORT: {cooling} cooling, {policy.need} needed"
@@ -38,6 +39,10 @@ pub fn event_line(now: Seconds, event: Event, policy: Policy) -> Text {
   }
 
   "{timestamp(now)}  {text}"
+}
+
+fn mark(early_after: Seconds?) -> Text {
+  if early_after is some(off) { " (EARLY: off for {length(off)})" } else { "" }
 }
 
 fn describe_change(unit: Str, change: Change) -> Text {
@@ -55,11 +60,21 @@ fn describe_change(unit: Str, change: Change) -> Text {
   }
 }
 
+fn describe_starts(meter: Meter) -> Text {
+  starts = meter.starts.with_noun("start", "starts")
+  if meter.early_starts == 0 {
+    starts
+  } else {
+    "{starts}, {meter.early_starts.with_commas()} early"
+  }
+}
+
 pub fn summary(simulation: Simulation) -> List<Text> {
   totals = simulation.totals
   var lines: List<Text> = ["After {length(simulation.now)}:"]
   for unit, controller in simulation.cluster.controllers {
-    lines.push("  {name(unit)} ran for {length(controller.run_time)}")
+    starts = describe_starts(simulation.meters[unit])
+    lines.push("  {name(unit)} ran for {length(controller.run_time)}, {starts}")
   }
 
   counts = simulation.network.counts
@@ -78,4 +93,14 @@ pub fn summary(simulation: Simulation) -> List<Text> {
   )
 
   lines
+}
+
+test "counts of starts have commas" {
+  var meter = Meter()
+  for now in 0..1200 {
+    meter.stop(now)
+    _ = meter.start(now, min_rest: 1)
+  }
+
+  expect describe_starts(meter) == "1,201 starts, 1,200 early"
 }

@@ -2,6 +2,7 @@
 import random
 import ./cluster { Cluster }
 import ./controller { Change }
+import ./meter { Meter }
 import ./network { Faults, Network }
 import ./outages { Outages, Plan }
 import ./protocol { Policy, Seconds, Unit }
@@ -14,10 +15,11 @@ pub data Scenario {
   seed: Int = 1,
 }
 
+// `early_after` marks an early start, with how long the unit had been off.
 pub type Event =
-  | changed(Unit, Change)
+  | changed(Unit, Change, early_after: Seconds?)
   | crashed(Unit)
-  | returned(Unit)
+  | returned(Unit, early_after: Seconds?)
   | cut_off(List<Unit>)
   | reconnected(List<Unit>)
   | short(cooling: Int)  // The room has become short, or the size of its shortage has changed.
@@ -36,6 +38,7 @@ pub type Simulation {
   pub readonly cluster: Cluster,
   pub readonly network: Network,
   pub readonly outages: Outages,
+  pub readonly meters: List<Meter>,
   pub readonly now: Seconds = 0,
   pub readonly totals: Totals = Totals {},
   shortage: Shortage? = none,
@@ -46,6 +49,7 @@ pub fn Simulation.new(scenario: Scenario) -> Simulation {
     cluster: Cluster(scenario.policy),
     network: Network(scenario.faults, random.stream(scenario.seed, 0)),
     outages: Outages(scenario.plan, scenario.policy.units, random.stream(scenario.seed, 1)),
+    meters: List.filled(scenario.policy.units, Meter()),
   }
 }
 
@@ -60,7 +64,9 @@ pub fn Simulation.step(edit self) -> List<Event> {
   var events = @apply_outages()
   for (unit, change) in @cluster.advance(@now) {
     if change.replacement() is not none { @totals.handovers += 1 }
-    events.push(:changed(unit, change))
+    if change.is_stop() { @meters[unit].stop(@now) }
+    early_after = if change.is_start() { @count_start(unit) } else { none }
+    events.push(:changed(unit, change, early_after: early_after))
   }
 
   if @watch_room(@cluster.count_cooling()) is some(event) { events.push(event) }
@@ -70,7 +76,11 @@ pub fn Simulation.step(edit self) -> List<Event> {
 }
 
 spec fn is_handover(event: Event) -> Bool {
-  event is :changed(_, change) and change.replacement() is not none
+  event is :changed(_, change, _) and change.replacement() is not none
+}
+
+fn Simulation.count_start(edit self, unit: Unit) -> Seconds? {
+  @meters[unit].start(@now, @cluster.policy.min_rest)
 }
 
 fn Simulation.apply_outages(edit self) -> List<Event> {
@@ -85,8 +95,14 @@ fn Simulation.apply_outages(edit self) -> List<Event> {
     is_down = @outages.is_down(unit)
     if is_down == @cluster.is_down[unit] { continue }
 
-    if is_down { @cluster.crash(unit) } else { @cluster.restart(unit, @now) }
-    events.push(if is_down { :crashed(unit) } else { :returned(unit) })
+    if is_down {
+      @cluster.crash(unit)
+      @meters[unit].stop(@now)
+      events.push(:crashed(unit))
+    } else {
+      @cluster.restart(unit, @now)
+      events.push(:returned(unit, early_after: @count_start(unit)))
+    }
   }
 
   events

@@ -1,6 +1,12 @@
+type Limit = Int where 0 <= it <= 30
+
 // Works out who is cooling from the reported events alone, so that one that's missing shows up.
-test "the events tell the whole run, and the totals agree with them" (seed: u32, spares: Bool) {
-  policy = Policy { units: 4, need: if spares { 2 } else { 3 }, turn: 30, timeout: 6 }
+test "the events tell the whole run, and the totals agree with them" (
+  seed: u32,
+  spares: Bool,
+  min_rest: Limit,
+) {
+  policy = Policy { units: 4, need: if spares { 2 } else { 3 }, turn: 30, timeout: 6, min_rest }
   var run = Simulation(Scenario {
     policy,
     faults: Faults { loss: 15, repeat: 20, delay: 1 },
@@ -10,19 +16,25 @@ test "the events tell the whole run, and the totals agree with them" (seed: u32,
 
   var cooling = Set.of([0, 1, 2, 3]), run_times = [0; 4], handovers = 0
   var reported_short: Int? = none, timeline = ""
+  var starts = [1; 4], early_starts = [0; 4], seconds_off = [0; 4]
   for _ in 0..400 {
     for event in run.step() {
       match event {
-        :changed(unit, :relieving(_) | :lost_contact | :covering) | :returned(unit) => {
+        :changed(unit, :relieving(_) | :lost_contact | :covering, mark) | :returned(unit, mark) => {
           expect not cooling.has(unit)
           cooling.add(unit)
+
+          off = replace(edit seconds_off[unit], 0)
+          expect mark == if off < min_rest { off } else { none }
+          starts[unit] += 1
+          if off < min_rest { early_starts[unit] += 1 }
         }
-        :changed(unit, :relieved_by(_) | :stood_down) => {
-          expect cooling.has(unit)
+        :changed(unit, :relieved_by(_) | :stood_down, mark) => {
+          expect cooling.has(unit) and mark is none
           cooling.retain(other => other != unit)
         }
-        :changed(unit, :took_duty | :superseded_by(_) | :relieved_but_needed(_)) =>
-          expect cooling.has(unit)
+        :changed(unit, :took_duty | :superseded_by(_) | :relieved_but_needed(_), mark) =>
+          expect cooling.has(unit) and mark is none
         :crashed(unit) => cooling.retain(other => other != unit)
         :short(count) => reported_short = count
         :restored(after) => {
@@ -32,11 +44,14 @@ test "the events tell the whole run, and the totals agree with them" (seed: u32,
         :cut_off(_) | :reconnected(_) => {}
       }
 
-      if event is :changed(_, :relieved_by(_) | :relieved_but_needed(_)) { handovers += 1 }
+      if event is :changed(_, :relieved_by(_) | :relieved_but_needed(_), _) { handovers += 1 }
     }
 
     for unit in 0..4 { expect cooling.has(unit) == run.cluster.is_cooling(unit) }
-    for unit in cooling { run_times[unit] += 1 }
+    for unit in 0..4 {
+      if cooling.has(unit) { run_times[unit] += 1 } else { seconds_off[unit] += 1 }
+    }
+
     expect reported_short == if cooling.size < policy.need { cooling.size } else { none }
     timeline.add(if cooling.size < policy.need { "!" } else { " " })
   }
@@ -50,6 +65,8 @@ test "the events tell the whole run, and the totals agree with them" (seed: u32,
   }
 
   expect run.cluster.controllers.map(controller => controller.run_time) == run_times
+  expect run.meters.map(meter => meter.starts) == starts
+  expect run.meters.map(meter => meter.early_starts) == early_starts
 }
 
 // A second network with the same seed says when each copy is due. A controller echoes the latest
