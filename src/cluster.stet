@@ -70,9 +70,11 @@ spec fn may_rest(
   up_since: Seconds,
   now: Seconds,
 ) -> Bool {
+  is_rested = controller.is_rested(now)
   not controller.peers.is_alone(now)
     and (now - up_since <= controller.policy.timeout
-      or controller.peers.count_ahead_of(controller.unit, controller.run_time, now) >= silent_slots)
+      or controller.peers.count_ahead_of(controller.unit, controller.run_time, is_rested, now)
+        >= silent_slots)
 }
 
 spec fn has_handover(changes: [(Unit, Change)], unit: Int) -> Bool {

@@ -134,7 +134,7 @@ pub fn Controller.restart(edit self, now: Seconds) {
 pub fn Controller.is_cooling(self) -> Bool { @role is not :standby(_) }
 
 // Whether the unit is on standby, and has been off for long enough to relieve another.
-spec fn Controller.is_rested(self, now: Seconds) -> Bool {
+pub spec fn Controller.is_rested(self, now: Seconds) -> Bool {
   @role is :standby(since) and now - since >= @policy.min_rest
 }
 
@@ -336,8 +336,8 @@ pub fn Controller.tick(edit self, now: Seconds) -> Change? {
   claim if (old self).is_cooling() {
     vacancies == 0 or @is_cooling()
   } else {
-    @is_cooling()
-      == (@peers.is_alone(now) or @peers.count_ahead_of(@unit, old @run_time, now) < vacancies)
+    ahead = @peers.count_ahead_of(@unit, old @run_time, (old self).is_rested(now), now)
+    @is_cooling() == (@peers.is_alone(now) or ahead < vacancies)
   }
 
   // An extra stands down as soon as it hasn't been needed for a timeout, and has word from every
@@ -422,7 +422,7 @@ pub fn Controller.tick(edit self, now: Seconds) -> Change? {
   }
 
   change = match @role {
-    :standby(_) => @tick_on_standby(now)
+    :standby(since) => @tick_on_standby(since, now)
     :extra(extra) => @tick_as_extra(extra, now)
     :on_duty(turn) => {
       if now >= turn.ends_at {
@@ -437,14 +437,18 @@ pub fn Controller.tick(edit self, now: Seconds) -> Change? {
   change
 }
 
-fn Controller.tick_on_standby(edit self, now: Seconds) -> Change? {
+// Cooling comes first, so being rested only decides a unit's place in line.
+fn Controller.tick_on_standby(edit self, since: Seconds, now: Seconds) -> Change? {
   if @peers.is_alone(now) {
     @role = extra_from(now)
     return :lost_contact
   }
 
   vacancies = @peers.count_vacancies(now)
-  if vacancies == 0 or @peers.count_ahead_of(@unit, @run_time, now) >= vacancies { return none }
+  is_rested = rest_left(since, @policy, now) == 0
+  if vacancies == 0 or @peers.count_ahead_of(@unit, @run_time, is_rested, now) >= vacancies {
+    return none
+  }
 
   @role = extra_from(now)
   :covering

@@ -291,6 +291,38 @@ test "a unit that loses contact starts early, and a turn runs on for the least w
   )
 }
 
+test "a rested standby covers before a less worn one that isn't" with scenarios {
+  expect_output(
+    "--units 3 --need 1 --turn 20m --for 12m --cut 3@1m+2m --cut 2@8m+20s --crash 1@9m+10m "
+      + "--min-rest 5m",
+    """
+      1 of 3 units must run, in turns of 20m. All are cooling at the start.
+      00:00:17  unit 2 was extra, and stands down
+      00:00:17  unit 3 was extra, and stands down
+      00:01:00  the network cuts off unit 3
+      00:01:14  unit 3 starts: it has lost contact with its peers (EARLY: off for 57s)
+      00:03:00  the network reconnects unit 3
+      00:03:17  unit 3 was extra, and stands down
+      00:08:00  the network cuts off unit 2
+      00:08:14  unit 2 starts: it has lost contact with its peers
+      00:08:20  the network reconnects unit 2
+      00:08:37  unit 2 was extra, and stands down
+      00:09:00  unit 1 crashes
+      00:09:00  SHORT: 0 cooling, 1 needed
+      00:09:14  unit 3 starts: a running unit is silent
+      00:09:14  cooling is restored, after 14s short
+      00:09:30  unit 3 begins a turn in a silent unit's place
+      After 12m:
+        unit 1 ran for 9m, 1 start
+        unit 2 ran for 40s, 2 starts
+        unit 3 ran for 5m 6s, 3 starts, 1 early
+        3,960 messages: 560 lost, 0 delayed, 0 repeated
+        0 handovers
+        short of cooling 1 time, for 14s in all and 14s at most
+      """,
+  )
+}
+
 test "random crashes and cuts are reported" with scenarios {
   scenarios.run(main, autostart: false, () => {
     report = run_command("--for 30m --crash-every 3m --cut-every 3m --outage 1m").stdout

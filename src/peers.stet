@@ -262,16 +262,27 @@ pub fn Peers.abandoned_slot(self, now: Seconds) -> (Size, Int)? {
 }
 
 // Counts the reachable units that would fill a vacancy before this standby unit does: the extras,
-// which are cooling already, and the less worn of those on standby.
-pub fn Peers.count_ahead_of(self, unit: Unit, run_time: Seconds, now: Seconds) -> Int {
-  claim result == range_list(0, @peers.size).count(other => @is_ahead(other, unit, run_time, now))
+// which are cooling already, then the rested standbys and then the others, less worn first.
+//
+// A message is a second old when it's read, so a peer that had a second to go is rested by now.
+// Otherwise a unit whose rest has just ended would start, and so would the one that it overtook.
+pub fn Peers.count_ahead_of(
+  self,
+  unit: Unit,
+  run_time: Seconds,
+  is_rested: Bool,
+  now: Seconds,
+) -> Int {
+  claim result
+    == range_list(0, @peers.size).count(other => @is_ahead(other, unit, run_time, is_rested, now))
 
   var count = 0
   for other in 0..@peers.size {
     report = @report(other, now) else continue
     count += Int(match report.status {
       :extra => true
-      :standby(_) => (report.run_time, other) < (run_time, unit)
+      :standby(rest_left) =>
+        (rest_left > 1, report.run_time, other) < (not is_rested, run_time, unit)
       :on_duty(_) => false
     })
   }
@@ -279,9 +290,17 @@ pub fn Peers.count_ahead_of(self, unit: Unit, run_time: Seconds, now: Seconds) -
   count
 }
 
-pub spec fn Peers.is_ahead(self, other: Unit, unit: Unit, run_time: Seconds, now: Seconds) -> Bool {
-  if @standby_run_time(other, now) is some(theirs) {
-    theirs < run_time or (theirs == run_time and other < unit)
+pub spec fn Peers.is_ahead(
+  self,
+  other: Unit,
+  unit: Unit,
+  run_time: Seconds,
+  is_rested: Bool,
+  now: Seconds,
+) -> Bool {
+  if @report(other, now) is some(said) and said.status is :standby(rest_left) {
+    is_less_worn = said.run_time < run_time or (said.run_time == run_time and other < unit)
+    if rest_left <= 1 { not is_rested or is_less_worn } else { not is_rested and is_less_worn }
   } else {
     @says_extra(other, now)
   }

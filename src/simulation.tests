@@ -1,3 +1,5 @@
+import ./outages { Outage, Span }
+
 type Limit = Int where 0 <= it <= 30
 
 // Works out who is cooling from the reported events alone, so that one that's missing shows up.
@@ -122,4 +124,37 @@ test "units wear evenly when they have to queue for relief" {
 
   run_times = run.cluster.controllers.map(controller => controller.run_time).sorted()
   expect run_times[9] - run_times[0] <= 10 + 3
+}
+
+// Three standbys are cut off for a while, so that their hours and rests differ, or tie. Some of the
+// rests end in the very second that the crash is noticed.
+test "just those that are first in line cover for a crash, and at once" {
+  need = each(1, 2)
+  min_rest = each(0..45)
+  cuts =
+    each([(20, 8), (20, 8), (20, 8)], [(12, 20), (35, 6), (24, 6)], [(30, 8), (12, 28), (12, 6)])
+  standbys = [Unit(need), Unit(need + 1), Unit(need + 2)]
+
+  var outages = List<Outage>()
+  for at, (from, length) in cuts {
+    outages.push(Outage { kind: :cut, span: Span { units: [standbys[at]], from, length } })
+  }
+
+  crashed = List.filled_by(need, unit => Unit(unit))
+  outages.push(Outage { kind: :crash, span: Span { units: crashed, from: 60, length: 60 } })
+
+  policy = Policy { units: need + 3, need, turn: 1000, timeout: 4, min_rest }
+  var run = Simulation(Scenario { policy, plan: Plan { outages } })
+  for _ in 0..63 { _ = run.step() }
+  expect run.cluster.count_cooling() == 0
+
+  line = standbys.sorted_by(unit => {
+    off_since = run.meters[unit].off_since else panic("a standby is off")
+    (63 - off_since < min_rest, run.cluster.controllers[unit].run_time, unit)
+  })
+
+  for _ in 0..20 {
+    _ = run.step()
+    expect standbys.filter(unit => run.cluster.is_cooling(unit)) == line[..need].sorted()
+  }
 }
