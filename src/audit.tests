@@ -3,6 +3,7 @@
 import random
 import ./cluster { Cluster }
 import ./controller { Change }
+import ./network { Percent }
 import ./protocol { Handover, Policy, Seconds, Unit }
 
 type Trouble {
@@ -16,6 +17,7 @@ type Trouble {
   has_crashes: Bool,
   has_cuts: Bool,
   min_rest: Rest?,
+  min_run_percent: Percent?,  // of a turn
 }
 
 type Units = Int where 2 <= it <= 6
@@ -30,6 +32,7 @@ type Delay = Int where 0 <= it <= 4
 type Record {
   started_for: Unit? = none,  // whom it started for, until that unit is relieved
   started_at: Seconds = 0,
+  cooling_since: Seconds = 0,
   rested_at: Seconds = 0,
   arrivals: Set<Seconds> = Set(),
   run_time: Seconds = 0,
@@ -61,12 +64,14 @@ type Audit {
 }
 
 fn Audit.new(trouble: Trouble) -> Audit {
+  turn = trouble.timeout * trouble.turn_in_timeouts + 1
   policy = Policy {
     units: trouble.units,
     need: trouble.units - trouble.spares % trouble.units,
-    turn: trouble.timeout * trouble.turn_in_timeouts + 1,
+    turn,
     timeout: trouble.timeout,
     min_rest: trouble.min_rest else 0,
+    min_run: turn * (trouble.min_run_percent else 0) / 100,
   }
 
   // The first turns end at even intervals, and the last of them is a full one.
@@ -103,6 +108,7 @@ fn Audit.make_trouble(edit self, trouble: Trouble) {
 
 fn Audit.restart(edit self, unit: Unit) {
   @cluster.restart(unit, @now)
+  @records[unit].cooling_since = @now
   @records[unit].latest.clear()
   @records[unit].in_time.clear()
 }
@@ -174,14 +180,14 @@ fn Audit.reachable(self, unit: Unit) -> List<Dispatch> {
   @records[unit].in_time.values().filter(dispatch => @is_in_time(dispatch))
 }
 
-// Once its turn is over, a unit keeps to a request that could be accepted, or else asks the least
-// worn standby in reach, if that one is rested.
+// Once its turn and its least run are over, a unit keeps to a request that could be accepted, or
+// else asks the least worn standby in reach, if that one is rested.
 fn Audit.check_request(edit self, unit: Unit) {
   request = @cluster.controllers[unit].requests()
   earlier = replace(edit @records[unit].request, request)
   standbys = @reachable(unit).filter(peer => peer.was_resting)
   is_over = @cluster.controllers[unit].duty() is not none and @now >= @records[unit].turn_ends_at
-  if not is_over or standbys.is_empty() {
+  if not is_over or not @has_had_least_run(unit) or standbys.is_empty() {
     expect request is none
   } else if request is some(open) and open == earlier {
     expect standbys.any(peer => peer.from == open.to and peer.was_rested)
@@ -200,6 +206,7 @@ fn Audit.check_change(edit self, unit: Unit, change: Change) {
       expect @has_had_its_rest(unit)
       @records[unit].started_for = other
       @records[unit].started_at = @now
+      @records[unit].cooling_since = @now
       @records[unit].turn_ends_at = @now + @cluster.policy.turn
     }
     :relieved_by(replacement) | :relieved_but_needed(replacement) => {
@@ -207,12 +214,22 @@ fn Audit.check_change(edit self, unit: Unit, change: Change) {
       expect @records[replacement].started_for.take() == unit
       expect @now - @records[replacement].started_at <= @cluster.policy.timeout
       expect @cluster.controllers[replacement].is_cooling()
-      if change is :relieved_by(_) { @records[unit].rested_at = @now }
+      if change is :relieved_by(_) { @check_stop(unit) }
     }
-    :stood_down => @records[unit].rested_at = @now
+    :stood_down => @check_stop(unit)
     :took_duty => @records[unit].turn_ends_at = @now + @cluster.policy.turn
-    :lost_contact | :covering | :superseded_by(_) => {}
+    :lost_contact | :covering => @records[unit].cooling_since = @now
+    :superseded_by(_) => {}
   }
+}
+
+fn Audit.check_stop(edit self, unit: Unit) {
+  expect @has_had_least_run(unit)
+  @records[unit].rested_at = @now
+}
+
+fn Audit.has_had_least_run(self, unit: Unit) -> Bool {
+  @now - @records[unit].cooling_since >= @cluster.policy.min_run
 }
 
 fn Audit.is_resting(self, unit: Unit) -> Bool {
@@ -263,7 +280,7 @@ test "when trouble ends, extras stand down and turns go to the least worn" (trou
     if audit.cluster.is_down[unit] { audit.restart(unit) }
   }
 
-  for _ in 0..(5 * policy.timeout + 10) { _ = audit.step(loss: 0, delay: 0) }
+  for _ in 0..(5 * policy.timeout + policy.min_run + 10) { _ = audit.step(loss: 0, delay: 0) }
 
   var handovers = 0
   for _ in 0..(2 * policy.turn + policy.min_rest + 5) {

@@ -52,6 +52,7 @@ pub type Controller {
   pub readonly unit: Unit,
   pub readonly policy: Policy,
   pub readonly run_time: Seconds = 0,
+  started_at: Seconds,  // when it last went from off to cooling
   role: Role,
   pub readonly peers: Peers,
 
@@ -61,7 +62,9 @@ pub type Controller {
   claim @unit < @policy.units and @peers.fits(@policy)
   claim if @role is :on_duty(turn) { turn.duty.holder == @unit }
   claim if @role is :on_duty(turn) and turn.requests is some(request) {
-    request.from == @unit and request.asked_at >= turn.ends_at
+    request.from == @unit
+      and request.asked_at >= turn.ends_at
+      and @has_had_least_run(request.asked_at)
   }
 
   // A unit has to rest before it can start for another request.
@@ -99,7 +102,7 @@ pub spec fn keeps_promises(before: Controller, after: Controller, now: Seconds) 
 // that they aren't needed.
 pub fn Controller.new(unit: Unit, policy: Policy, now: Seconds) -> Controller {
   require unit < policy.units
-  claim result.is_needed(now) and result.run_time == 0
+  claim result.is_needed(now) and result.run_time == 0 and result.started_at == now
 
   role: Role = if unit < policy.need {
     ends_at = now + policy.turn - policy.turn / policy.need * (policy.need - 1 - unit)
@@ -108,7 +111,7 @@ pub fn Controller.new(unit: Unit, policy: Policy, now: Seconds) -> Controller {
     extra_from(now)
   }
 
-  Controller { unit, policy, role, peers: Peers(policy, now) }
+  Controller { unit, policy, started_at: now, role, peers: Peers(policy, now) }
 }
 
 fn extra_from(now: Seconds) -> Role { :extra(Extra { needed_at: now, alone_at: now }) }
@@ -118,12 +121,14 @@ fn extra_from(now: Seconds) -> Role { :extra(Extra { needed_at: now, alone_at: n
 pub fn Controller.restart(edit self, now: Seconds) {
   claim @is_cooling() and @is_needed(now) and @duty() == (old self).duty()
   claim @turn_ends_at() == (old self).turn_ends_at() and @run_time == old @run_time
+  claim @started_at == now
 
   // All that was asked or heard before the crash is forgotten.
   claim @requests() is none and @confirms() is none
   claim @peers == Peers(@policy, now)
   claim keeps_promises(old self, self, now)
 
+  @started_at = now
   @peers = Peers(@policy, now)
   @role = match @role {
     :on_duty(turn) => :on_duty(Turn { duty: turn.duty, ends_at: turn.ends_at })
@@ -140,6 +145,17 @@ pub spec fn Controller.is_rested(self, now: Seconds) -> Bool {
 
 fn rest_left(since: Seconds, policy: Policy, now: Seconds) -> Seconds {
   max(policy.min_rest - (now - since), 0)
+}
+
+spec fn Controller.has_had_least_run(self, now: Seconds) -> Bool {
+  now >= @started_at + @policy.min_run
+}
+
+fn Controller.is_in_least_run(self, now: Seconds) -> Bool { now - @started_at < @policy.min_run }
+
+// A unit in its least run isn't waiting for relief, even if its turn is over.
+fn Controller.is_waiting(self, turn: Turn, now: Seconds) -> Bool {
+  now >= turn.ends_at and not @is_in_least_run(now)
 }
 
 pub fn Controller.duty(self) -> Duty? {
@@ -170,7 +186,8 @@ pub fn Controller.message_to(self, to: Unit, now: Seconds) -> Message {
   }
 
   claim result.run_time == @run_time and result.requests == @requests()
-  claim result.overdue == max(now - (@turn_ends_at() else now), 0)
+  claim result.overdue
+    == if @has_had_least_run(now) { max(now - (@turn_ends_at() else now), 0) } else { 0 }
   claim result.from == @unit and result.to == to
   claim result.sent_at == now and result.echo == @peers.echo_for(to)
 
@@ -187,7 +204,11 @@ pub fn Controller.message_to(self, to: Unit, now: Seconds) -> Message {
     echo: @peers.echo_for(to),
     status,
     run_time: @run_time,
-    overdue: if @role is :on_duty(turn) { max(now - turn.ends_at, 0) } else { 0 },
+    overdue: if @role is :on_duty(turn) and @is_waiting(turn, now) {
+      now - turn.ends_at
+    } else {
+      0
+    },
     requests: @requests(),
     confirms: @confirms(),
   }
@@ -237,6 +258,14 @@ pub fn Controller.receive(edit self, message: Message, now: Seconds) -> Change? 
   claim if @role is :standby(since) {
     @role == old @role or ((old self).is_cooling() and since == now)
   }
+
+  // No message ends a least run, and only a start begins one.
+  claim if is_past((old self).requests(), now) and (old self).is_cooling() {
+    @is_cooling() or @has_had_least_run(now)
+  }
+
+  claim @started_at
+    == if @is_cooling() and not (old self).is_cooling() { now } else { old @started_at }
 
   // A rested unit that's asked starts, for a full turn, unless another unit has waited longer. No
   // message moves a turn's end.
@@ -297,6 +326,7 @@ pub fn Controller.receive(edit self, message: Message, now: Seconds) -> Change? 
 
       duty = Duty { slot: theirs.slot, term: theirs.term + 1, holder: @unit }
       @role = :on_duty(Turn { duty, ends_at: now + @policy.turn, confirms: request })
+      @started_at = now
       @started_for = proof_only(request)
       :relieving(message.from)
     }
@@ -340,14 +370,16 @@ pub fn Controller.tick(edit self, now: Seconds) -> Change? {
     @is_cooling() == (@peers.is_alone(now) or ahead < vacancies)
   }
 
-  // An extra stands down as soon as it hasn't been needed for a timeout, and has word from every
-  // slot. It's needed whenever it's alone or a slot is vacant.
+  // An extra stands down as soon as it has had its least run, hasn't been needed for a timeout, and
+  // has word from every slot. It's needed whenever it's alone or a slot is vacant.
   claim if (old @role) is :extra(extra) {
     if vacancies > 0 or @peers.is_alone(now) {
       @is_needed(now)
     } else {
       (not @is_cooling())
-        == (now - extra.needed_at > @policy.timeout and @peers.fill_every_slot(@policy.need, now))
+        == (@has_had_least_run(now)
+          and now - extra.needed_at > @policy.timeout
+          and @peers.fill_every_slot(@policy.need, now))
     }
   }
 
@@ -385,7 +417,9 @@ pub fn Controller.tick(edit self, now: Seconds) -> Change? {
 
   claim reports_switch(result, (old self).is_cooling(), @is_cooling())
 
-  // A rest is timed from the second that the unit stops.
+  // A least run is timed from the second that the unit starts, and a rest from when it stops.
+  claim @started_at
+    == if @is_cooling() and not (old self).is_cooling() { now } else { old @started_at }
   claim if @role is :standby(since) {
     @role == old @role or ((old self).is_cooling() and since == now)
   }
@@ -399,10 +433,12 @@ pub fn Controller.tick(edit self, now: Seconds) -> Change? {
   claim @run_time == old @run_time + Int(@is_cooling())
   claim @peers == old @peers
 
-  // A new request goes out only once the turn is over, and to the least worn reachable standby.
+  // A new request goes out only once the turn and the least run are over, and to the least worn
+  // reachable standby.
   claim if @requests() is some(request) and (old self).requests() != request {
     (old @role) is :on_duty(turn)
       and now >= turn.ends_at
+      and @has_had_least_run(now)
       and request.from == @unit
       and request.asked_at == now
       and @peers.least_worn_standby(now) == request.to
@@ -410,13 +446,17 @@ pub fn Controller.tick(edit self, now: Seconds) -> Change? {
 
   // Once the turn is over, a request stands only while it's in time and its unit is a reachable,
   // rested standby, so a unit never waits for one that can't accept.
-  claim if @requests() is some(request) and @turn_ends_at() is some(end) and now >= end {
+  claim if @requests() is some(request)
+      and @turn_ends_at() is some(end)
+      and now >= end
+      and @has_had_least_run(now) {
     now - request.asked_at <= @policy.timeout and @peers.says_rested(request.to, now)
   }
 
   // Nor does a unit run on without asking, if the least worn standby has said that it's rested.
   claim if (old @role) is :on_duty(turn)
       and now >= turn.ends_at
+      and @has_had_least_run(now)
       and @peers.least_worn_standby(now) is some(chosen) {
     @requests() is not none or not @peers.says_rested(chosen, now)
   }
@@ -425,7 +465,7 @@ pub fn Controller.tick(edit self, now: Seconds) -> Change? {
     :standby(since) => @tick_on_standby(since, now)
     :extra(extra) => @tick_as_extra(extra, now)
     :on_duty(turn) => {
-      if now >= turn.ends_at {
+      if @is_waiting(turn, now) {
         @role = :on_duty(Turn { ..turn, requests: @request_for_relief(now) })
       }
 
@@ -441,6 +481,7 @@ pub fn Controller.tick(edit self, now: Seconds) -> Change? {
 fn Controller.tick_on_standby(edit self, since: Seconds, now: Seconds) -> Change? {
   if @peers.is_alone(now) {
     @role = extra_from(now)
+    @started_at = now
     return :lost_contact
   }
 
@@ -451,6 +492,7 @@ fn Controller.tick_on_standby(edit self, since: Seconds, now: Seconds) -> Change
   }
 
   @role = extra_from(now)
+  @started_at = now
   :covering
 }
 
@@ -472,7 +514,7 @@ fn Controller.tick_as_extra(edit self, extra: Extra, now: Seconds) -> Change? {
     return none
   }
 
-  if now - extra.needed_at <= @policy.timeout { return none }
+  if now - extra.needed_at <= @policy.timeout or @is_in_least_run(now) { return none }
   if not @peers.fill_every_slot(@policy.need, now) { return none }
 
   @role = :standby(since: now)

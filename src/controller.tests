@@ -3,8 +3,8 @@ type Bench { units: List<Controller>, now: Seconds = 0 }
 
 fn clock_offset(unit: Unit) -> Seconds { [700, -5000, 90_000, 0, 31][unit] }
 
-fn Bench.new(units: Size, need: Size, min_rest: Seconds = 0) -> Bench {
-  policy = Policy { units, need, turn: 100, timeout: 10, min_rest }
+fn Bench.new(units: Size, need: Size, min_rest: Seconds = 0, min_run: Seconds = 0) -> Bench {
+  policy = Policy { units, need, turn: 100, timeout: 10, min_rest, min_run }
   Bench { units: List.filled_by(units, unit => Controller(unit, policy, clock_offset(unit))) }
 }
 
@@ -317,4 +317,25 @@ test "a request is dropped once its unit says that it isn't rested" {
   bench.units[1].role = :standby(since: 100 + clock_offset(1))
   bench.run_to(101, [0, 1, 2])
   expect bench.units[0].requests() is none
+}
+
+test "after its least run, a unit's wait counts from the end of its turn" {
+  var bench = Bench(3, need: 1, min_run: 50)
+  bench.run_to(80, [0, 1, 2])
+  bench.units[0].restart(bench.now + clock_offset(0))
+  bench.run_to(129, [0, 1, 2])
+  expect bench.units[0].requests() is none and bench.message(0, 1).overdue == 0
+  bench.run_to(130, [0, 1, 2])
+  expect bench.units[0].requests()?.to == 1 and bench.message(0, 1).overdue == 30
+}
+
+test "losing a duty doesn't begin a least run" {
+  // Unit 1 takes over while unit 0 is cut off. Unit 0 has been cooling since the beginning.
+  var bench = Bench(3, need: 1, min_run: 80)
+  bench.run_to(20, [0, 1, 2])
+  bench.run_to(50, [1, 2])
+  bench.run_to(79, [0, 1, 2])
+  expect bench.units[0].duty() is none and bench.cooling() == [0, 1, 2]
+  bench.run_to(80, [0, 1, 2])
+  expect bench.cooling() == [1]
 }

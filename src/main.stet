@@ -21,6 +21,7 @@ data Options {
   turn: Length = 6h,      // how long a turn lasts
   timeout: Length = 15s,  // how long a peer may be silent before contact counts as lost
   min_rest: Length = 0s,  // how long a unit must be off before it relieves another
+  min_run: Length = 0s,   // how long a unit must cool after a start before it rests
   length: Length = 24h,   // how much time to simulate
   loss: Percent = 0,      // the percentage of messages that are lost
   repeat: Percent = 0,    // the percentage of messages that arrive twice
@@ -35,6 +36,7 @@ data Options {
   where need <= units, "--need is more than --units",
     timeout.seconds() >= shortest_timeout, "--timeout must be at least 3s",
     turn > timeout, "--turn must be longer than --timeout",
+    min_run <= turn, "--min-run is longer than --turn",
     (crash + cut).all(span => span.units.all(unit => unit < units)),
     "--crash or --cut names a unit that isn't there",
     cut.all(span => span.units.size < units), "--cut must leave a unit on the other side"
@@ -51,6 +53,7 @@ fn Options.scenario(self) -> Scenario {
       turn: @turn.seconds(),
       timeout: @timeout.seconds(),
       min_rest: @min_rest.seconds(),
+      min_run: @min_run.seconds(),
     },
     faults: Faults { loss: @loss, repeat: @repeat, delay: @delay.seconds() },
     plan: Plan {

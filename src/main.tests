@@ -323,6 +323,61 @@ test "a rested standby covers before a less worn one that isn't" with scenarios 
   )
 }
 
+test "a unit in its least run holds up nobody else's relief" with scenarios {
+  expect_output(
+    "--units 3 --need 2 --turn 10m --for 25m --crash 1@7m+10s --min-rest 2m --min-run 6m",
+    """
+      2 of 3 units must run, in turns of 10m. All are cooling at the start.
+      00:06:00  unit 3 was extra, and stands down
+      00:07:00  unit 1 crashes
+      00:07:00  SHORT: 1 cooling, 2 needed
+      00:07:10  unit 1 returns, and cools (EARLY: off for 10s)
+      00:07:10  cooling is restored, after 10s short
+      00:10:01  unit 3 starts, to relieve unit 2
+      00:10:02  HANDOVER: unit 2 rests, relieved by unit 3
+      00:13:11  unit 2 starts, to relieve unit 1
+      00:13:12  HANDOVER: unit 1 rests, relieved by unit 2
+      00:20:02  unit 1 starts, to relieve unit 3
+      00:20:03  HANDOVER: unit 3 rests, relieved by unit 1
+      00:23:12  unit 3 starts, to relieve unit 2
+      00:23:13  HANDOVER: unit 2 rests, relieved by unit 3
+      After 25m:
+        unit 1 ran for 18m, 3 starts, 1 early
+        unit 2 ran for 20m 4s, 2 starts
+        unit 3 ran for 17m 50s, 3 starts
+        8,980 messages: 0 lost, 0 delayed, 0 repeated
+        4 handovers
+        short of cooling 1 time, for 10s in all and 10s at most
+      """,
+  )
+}
+
+test "only a start begins a least run, and a crash on standby doesn't restart a rest"
+    with scenarios {
+  expect_output(
+    "--units 2 --need 1 --turn 1h --for 15m --cut 2@6m+30s --cut 2@8m+30s --crash 2@12m+1m "
+      + "--min-rest 3m --min-run 4m",
+    """
+      1 of 2 units must run, in turns of 1h. All are cooling at the start.
+      00:04:00  unit 2 was extra, and stands down
+      00:06:00  the network cuts off unit 2
+      00:06:14  unit 2 starts: it has lost contact with its peers (EARLY: off for 2m 14s)
+      00:06:30  the network reconnects unit 2
+      00:08:00  the network cuts off unit 2
+      00:08:30  the network reconnects unit 2
+      00:10:14  unit 2 was extra, and stands down
+      00:12:00  unit 2 crashes
+      00:13:00  unit 2 returns, and cools (EARLY: off for 2m 46s)
+      After 15m:
+        unit 1 ran for 15m, 1 start
+        unit 2 ran for 10m, 3 starts, 2 early
+        1,740 messages: 120 lost, 0 delayed, 0 repeated
+        0 handovers
+        never short of cooling
+      """,
+  )
+}
+
 test "random crashes and cuts are reported" with scenarios {
   scenarios.run(main, autostart: false, () => {
     report = run_command("--for 30m --crash-every 3m --cut-every 3m --outage 1m").stdout
@@ -366,10 +421,10 @@ test "the seed decides the run" with scenarios {
 test "every option reaches the simulation" {
   arguments = "--units 7 --need 3 --turn 2m --timeout 9s --loss 11 --repeat 13 --delay 4s "
     + "--crash 2@5s+6s --cut 5,6@8s+10s --crash-every 17s --cut-every 19s --outage 23s --seed 29 "
-    + "--min-rest 31s"
+    + "--min-rest 31s --min-run 37s"
 
   expect parse(arguments).scenario() == Scenario {
-    policy: Policy { units: 7, need: 3, turn: 120, timeout: 9, min_rest: 31 },
+    policy: Policy { units: 7, need: 3, turn: 120, timeout: 9, min_rest: 31, min_run: 37 },
     faults: Faults { loss: 11, repeat: 13, delay: 4 },
     plan: Plan {
       outages: [
@@ -393,22 +448,26 @@ test "with no options, a run is a day without faults" {
   }
 }
 
-table Refused | arguments: Str          | message: Str {
-  too_few     | "--units 2 --need 3"    | "--need is more than --units"
-  too_many    | "--units 1001 --for 1s" | "--units must be 1 to 1000"
-  no_need     | "--need 0"              | "--need must be at least 1"
-  hasty       | "--timeout 2s"          | "--timeout must be at least 3s"
-  short_turn  | "--turn 15s"            | "--turn must be longer than --timeout"
-  stranger    | "--cut 5@1m+1m"         | "--crash or --cut names a unit that isn't there"
-  constant    | "--crash-every 0s"      | "--crash-every: must be whole seconds, and at least 1s"
-  part_rest   | "--min-rest 1.5s"       | "--min-rest: must be whole seconds, and not negative"
-  fraction    | "--for 1.5s"            | "--for: must be whole seconds, and not negative"
+table Refused | arguments: Str              | message: Str {
+  too_few     | "--units 2 --need 3"        | "--need is more than --units"
+  too_many    | "--units 1001 --for 1s"     | "--units must be 1 to 1000"
+  no_need     | "--need 0"                  | "--need must be at least 1"
+  hasty       | "--timeout 2s"              | "--timeout must be at least 3s"
+  short_turn  | "--turn 15s"                | "--turn must be longer than --timeout"
+  stranger    | "--cut 5@1m+1m"             | "--crash or --cut names a unit that isn't there"
+  constant    | "--crash-every 0s"          | "--crash-every: must be whole seconds, and at least 1s"
+  long_run    | "--turn 10m --min-run 601s" | "--min-run is longer than --turn"
+  part_run    | "--min-run 1.5s"            | "--min-run: must be whole seconds, and not negative"
+  part_rest   | "--min-rest 1.5s"           | "--min-rest: must be whole seconds, and not negative"
+  fraction    | "--for 1.5s"                | "--for: must be whole seconds, and not negative"
 }
 
 test "settings that make no sense are refused" with scenarios {
   refused = each(Refused.all)
   expect_refusal(refused.arguments, refused.message)
 }
+
+expect parse("--turn 10m --min-run 10m").scenario().policy.min_run == 600
 
 test "a unit isn't said to be reconnected while another cut still holds it" with scenarios {
   scenarios.run(main, autostart: false, () => {

@@ -17,7 +17,12 @@ pub data Policy {
   turn: Seconds,
   timeout: Seconds,
   min_rest: Seconds = 0,  // how long a unit has to be off before it's rested
-} where 1 <= need <= units and shortest_timeout <= timeout < turn and min_rest >= 0
+  min_run: Seconds = 0,   // how long it has to cool after a start before it may rest
+}
+  where 1 <= need <= units
+    and shortest_timeout <= timeout < turn
+    and min_rest >= 0
+    and 0 <= min_run <= turn
 
 // The room has one slot for each unit that must run. A duty is a unit's hold on one of them. Lost
 // messages can leave two units in the same slot, and then the term says which is the newer.
@@ -48,7 +53,7 @@ pub data Message {
   echo: Seconds?,  // the latest `sent_at` that the sender has had from the receiver
   status: Status,
   run_time: Seconds = 0,
-  overdue: Seconds = 0,  // how long the sender has run on past the end of its turn
+  overdue: Seconds = 0,  // how long past the end of its turn, if the sender is waiting for relief
   requests: Handover? = none,
   confirms: Handover? = none,
 }

@@ -7,8 +7,17 @@ test "the events tell the whole run, and the totals agree with them" (
   seed: u32,
   spares: Bool,
   min_rest: Limit,
+  min_run: Limit?,
 ) {
-  policy = Policy { units: 4, need: if spares { 2 } else { 3 }, turn: 30, timeout: 6, min_rest }
+  policy = Policy {
+    units: 4,
+    need: if spares { 2 } else { 3 },
+    turn: 30,
+    timeout: 6,
+    min_rest,
+    min_run: min_run else 0,
+  }
+
   var run = Simulation(Scenario {
     policy,
     faults: Faults { loss: 15, repeat: 20, delay: 1 },
