@@ -77,6 +77,28 @@ spec fn may_rest(
         >= silent_slots)
 }
 
+// Whether a change keeps to the least rest and the least run, given the controllers as this second
+// began.
+spec fn spares_compressor(before: [Controller], unit: Unit, change: Change, now: Seconds) -> Bool {
+  unit < before.size
+    and (change is not :relieving(_)
+      or before[unit].is_rested(now)
+      or before[unit].policy.min_rest == 0)
+    and (not change.is_stop()
+      or before[unit].has_had_least_run(now)
+      or before[unit].policy.min_run == 0)
+}
+
+// No unit is more rested, or further into its least run, than it was as this second began.
+spec fn gain_no_time(before: [Controller], after: [Controller], now: Seconds) -> Bool {
+  before.size == after.size and every unit, controller in after {
+    (not controller.is_rested(now)
+        or before[unit].is_rested(now)
+        or controller.policy.min_rest == 0)
+      and (controller.started_at == before[unit].started_at or controller.started_at == now)
+  }
+}
+
 spec fn has_handover(changes: [(Unit, Change)], unit: Int) -> Bool {
   any (who, change) in changes { who == unit and change is :relieved_by(_) }
 }
@@ -162,6 +184,10 @@ pub fn Cluster.advance(edit self, now: Seconds) -> List<(Unit, Change)> {
     }
   }
 
+  // No unit starts to relieve another before it's rested, or rests before its least run is
+  // complete.
+  claim every (unit, change) in result { spares_compressor(old @controllers, unit, change, now) }
+
   // Lost contact is always noticed, and so is a slot that no running unit has sent a message from
   // for a timeout, as after a crash.
   spec silent_slots = (old @spoken_for_at).count(time => now - time > (old @policy).timeout)
@@ -178,6 +204,7 @@ pub fn Cluster.advance(edit self, now: Seconds) -> List<(Unit, Change)> {
     invariant are_backed(@controllers, arrivals)
     invariant every other in arrivals { is_truthful(other, @controllers, @policy, now) }
     invariant are_reported(changes, old @controllers, @controllers, now)
+    invariant gain_no_time(old @controllers, @controllers, now)
 
     if @is_down[message.to] { continue }
     if @deliver(message, now) is some(change) { changes.push((message.to, change)) }
@@ -192,6 +219,7 @@ pub fn Cluster.advance(edit self, now: Seconds) -> List<(Unit, Change)> {
 
     invariant are_reported(changes, old @controllers, @controllers, now)
     invariant are_honored(changes, @controllers, @policy, now)
+    invariant gain_no_time(old @controllers, @controllers, now)
 
     if @is_down[unit] { continue }
     proof silent_slots_are_vacant(@controllers[unit], @spoken_for_at, @up_since[unit], now)

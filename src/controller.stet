@@ -52,7 +52,7 @@ pub type Controller {
   pub readonly unit: Unit,
   pub readonly policy: Policy,
   pub readonly run_time: Seconds = 0,
-  started_at: Seconds,  // when it last went from off to cooling
+  pub readonly started_at: Seconds,  // when it last went from off to cooling
   role: Role,
   pub readonly peers: Peers,
 
@@ -147,7 +147,7 @@ fn rest_left(since: Seconds, policy: Policy, now: Seconds) -> Seconds {
   max(policy.min_rest - (now - since), 0)
 }
 
-spec fn Controller.has_had_least_run(self, now: Seconds) -> Bool {
+pub spec fn Controller.has_had_least_run(self, now: Seconds) -> Bool {
   now >= @started_at + @policy.min_run
 }
 

@@ -43,6 +43,7 @@ pub type Simulation {
   pub readonly totals: Totals = Totals {},
   shortage: Shortage? = none,
 }
+  claim @meters.size == @cluster.policy.units
 
 pub fn Simulation.new(scenario: Scenario) -> Simulation {
   Simulation {
@@ -61,8 +62,14 @@ pub fn Simulation.step(edit self) -> List<Event> {
     == old @totals.time_short + Int(@cluster.count_cooling() < @cluster.policy.need)
   claim @totals.handovers == old @totals.handovers + result.count(event => is_handover(event))
 
+  // Every start that's returned is counted, and as early if it's marked.
+  claim every unit, meter in @meters { counts(old @meters[unit], meter, unit, result) }
+
   var events = @apply_outages()
   for (unit, change) in @cluster.advance(@now) {
+    invariant every other, meter in @meters { counts(old @meters[other], meter, other, events) }
+    invariant @totals.handovers == old @totals.handovers + events.count(event => is_handover(event))
+
     if change.replacement() is not none { @totals.handovers += 1 }
     if change.is_stop() { @meters[unit].stop(@now) }
     early_after = if change.is_start() { @count_start(unit) } else { none }
@@ -79,11 +86,31 @@ spec fn is_handover(event: Event) -> Bool {
   event is :changed(_, change, _) and change.replacement() is not none
 }
 
+spec fn counts(before: Meter, after: Meter, unit: Int, events: [Event]) -> Bool {
+  after.starts == before.starts + events.count(event => is_start_of(event, unit))
+    and after.early_starts == before.early_starts + events.count(event => is_early_for(event, unit))
+}
+
+spec fn is_start_of(event: Event, unit: Int) -> Bool {
+  match event {
+    :changed(who, change, _) => who == unit and change.is_start()
+    :returned(who, _) => who == unit
+    else => false
+  }
+}
+
+spec fn is_early_for(event: Event, unit: Int) -> Bool {
+  (event is :changed(who, _, some(_)) | :returned(who, some(_))) and who == unit
+}
+
 fn Simulation.count_start(edit self, unit: Unit) -> Seconds? {
   @meters[unit].start(@now, @cluster.policy.min_rest)
 }
 
 fn Simulation.apply_outages(edit self) -> List<Event> {
+  claim every unit, meter in @meters { counts(old @meters[unit], meter, unit, result) }
+  claim result.count(event => is_handover(event)) == 0
+
   var events = List<Event>()
   turnover = @outages.advance(@now)
   if not turnover.reconnected.is_empty() { events.push(:reconnected(turnover.reconnected)) }
@@ -92,6 +119,8 @@ fn Simulation.apply_outages(edit self) -> List<Event> {
   }
 
   for unit in 0..@cluster.policy.units {
+    invariant every other, meter in @meters { counts(old @meters[other], meter, other, events) }
+
     is_down = @outages.is_down(unit)
     if is_down == @cluster.is_down[unit] { continue }
 
