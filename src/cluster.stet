@@ -99,6 +99,14 @@ spec fn gain_no_time(before: [Controller], after: [Controller], now: Seconds) ->
   }
 }
 
+// Whether a unit is cooling, going by these changes alone.
+pub spec fn cools_after(changes: [(Unit, Change)], unit: Int, was_cooling: Bool) -> Bool {
+  (who, change) = changes.last() else return was_cooling
+  if who == unit and (change.is_start() or change.is_stop()) { return change.is_start() }
+
+  cools_after(changes[..changes.size - 1], unit, was_cooling)
+}
+
 spec fn has_handover(changes: [(Unit, Change)], unit: Int) -> Bool {
   any (who, change) in changes { who == unit and change is :relieved_by(_) }
 }
@@ -188,6 +196,11 @@ pub fn Cluster.advance(edit self, now: Seconds) -> List<(Unit, Change)> {
   // complete.
   claim every (unit, change) in result { spares_compressor(old @controllers, unit, change, now) }
 
+  // The changes tell which units are cooling, so no start or stop is left out.
+  claim every unit in 0..@policy.units {
+    @is_cooling(unit) == cools_after(result, unit, (old self).is_cooling(unit))
+  }
+
   // Lost contact is always noticed, and so is a slot that no running unit has sent a message from
   // for a timeout, as after a crash.
   spec silent_slots = (old @spoken_for_at).count(time => now - time > (old @policy).timeout)
@@ -205,6 +218,9 @@ pub fn Cluster.advance(edit self, now: Seconds) -> List<(Unit, Change)> {
     invariant every other in arrivals { is_truthful(other, @controllers, @policy, now) }
     invariant are_reported(changes, old @controllers, @controllers, now)
     invariant gain_no_time(old @controllers, @controllers, now)
+    invariant every other in 0..@policy.units {
+      @is_cooling(other) == cools_after(changes, other, (old self).is_cooling(other))
+    }
 
     if @is_down[message.to] { continue }
     if @deliver(message, now) is some(change) { changes.push((message.to, change)) }
@@ -220,6 +236,9 @@ pub fn Cluster.advance(edit self, now: Seconds) -> List<(Unit, Change)> {
     invariant are_reported(changes, old @controllers, @controllers, now)
     invariant are_honored(changes, @controllers, @policy, now)
     invariant gain_no_time(old @controllers, @controllers, now)
+    invariant every other in 0..@policy.units {
+      @is_cooling(other) == cools_after(changes, other, (old self).is_cooling(other))
+    }
 
     if @is_down[unit] { continue }
     proof silent_slots_are_vacant(@controllers[unit], @spoken_for_at, @up_since[unit], now)

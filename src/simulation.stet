@@ -1,6 +1,6 @@
 // Runs a cluster a second at a time, and watches the room from outside.
 import random
-import ./cluster { Cluster }
+import ./cluster { Cluster, cools_after }
 import ./controller { Change }
 import ./meter { Meter }
 import ./network { Faults, Network }
@@ -45,6 +45,9 @@ pub type Simulation {
 }
   claim @meters.size == @cluster.policy.units
 
+  // No start or stop gets past a unit's meter.
+  claim every unit, meter in @meters { (meter.off_since is none) == @cluster.is_cooling(unit) }
+
 pub fn Simulation.new(scenario: Scenario) -> Simulation {
   Simulation {
     cluster: Cluster(scenario.policy),
@@ -65,14 +68,21 @@ pub fn Simulation.step(edit self) -> List<Event> {
   // Every start that's returned is counted, and as early if it's marked.
   claim every unit, meter in @meters { counts(old @meters[unit], meter, unit, result) }
 
+  min_rest = @cluster.policy.min_rest
   var events = @apply_outages()
-  for (unit, change) in @cluster.advance(@now) {
+  spec before = @cluster
+  changes = @cluster.advance(@now)
+  for at, (unit, change) in changes {
+    invariant every other, meter in @meters {
+      (meter.off_since is none) == cools_after(changes[..at], other, before.is_cooling(other))
+    }
+
     invariant every other, meter in @meters { counts(old @meters[other], meter, other, events) }
     invariant @totals.handovers == old @totals.handovers + events.count(event => is_handover(event))
 
     if change.replacement() is not none { @totals.handovers += 1 }
     if change.is_stop() { @meters[unit].stop(@now) }
-    early_after = if change.is_start() { @count_start(unit) } else { none }
+    early_after = if change.is_start() { @meters[unit].start(@now, min_rest) } else { none }
     events.push(:changed(unit, change, early_after: early_after))
   }
 
@@ -103,10 +113,6 @@ spec fn is_early_for(event: Event, unit: Int) -> Bool {
   (event is :changed(who, _, some(_)) | :returned(who, some(_))) and who == unit
 }
 
-fn Simulation.count_start(edit self, unit: Unit) -> Seconds? {
-  @meters[unit].start(@now, @cluster.policy.min_rest)
-}
-
 fn Simulation.apply_outages(edit self) -> List<Event> {
   claim every unit, meter in @meters { counts(old @meters[unit], meter, unit, result) }
   claim result.count(event => is_handover(event)) == 0
@@ -130,7 +136,8 @@ fn Simulation.apply_outages(edit self) -> List<Event> {
       events.push(:crashed(unit))
     } else {
       @cluster.restart(unit, @now)
-      events.push(:returned(unit, early_after: @count_start(unit)))
+      early_after = @meters[unit].start(@now, @cluster.policy.min_rest)
+      events.push(:returned(unit, early_after: early_after))
     }
   }
 
