@@ -217,6 +217,7 @@ pub fn Cluster.advance(edit self, now: Seconds) -> List<(Unit, Change)> {
     invariant are_backed(@controllers, arrivals)
     invariant every other in arrivals { is_truthful(other, @controllers, @policy, now) }
     invariant are_reported(changes, old @controllers, @controllers, now)
+    invariant are_honored(changes, @controllers, @policy, now)
     invariant gain_no_time(old @controllers, @controllers, now)
     invariant every other in 0..@policy.units {
       @is_cooling(other) == cools_after(changes, other, (old self).is_cooling(other))
