@@ -39,6 +39,18 @@ Here unit 1 crashes after two minutes, for three, and later unit 3 is cut off fo
       1 handover
       short of cooling 1 time, for 14s in all and 14s at most
 
+Starting often ruins a compressor, and two options guard against it. Both are 0s by default.
+- `--min-rest 5m`: a standby relieves nobody until it has been off that long, and is *rested*.
+- `--min-run 10m`: a unit doesn't go to rest until that long after its latest start, its *least
+  run*. It can't be longer than `--turn`.
+
+Cooling comes first, so a unit that loses contact, is next in line to cover or returns from a crash
+starts at once. If it wasn't rested, its line is marked, and the summary counts the start as early:
+
+    00:12:14  unit 1 starts: a running unit is silent (EARLY: off for 2m 12s)
+    ...
+      unit 1 ran for 1h 10m 15s, 2 starts, 1 early
+
 Time and memory grow with the square of `--units`, which may be up to 1000. A year of 4 units takes
 about 13 seconds, and five minutes of 1,000 units take about 30 seconds and 250 MB.
 
@@ -48,12 +60,13 @@ about 13 seconds, and five minutes of 1,000 units take about 30 seconds and 250 
   clocks needn't agree.
 - **Duties.** The room has one slot for each unit that must run. A unit holds a *duty* in one slot,
   and gives it up only on hearing of a newer duty in that slot.
-- **Handover.** At the end of its turn, a unit asks the least worn standby. Unless another unit has
-  waited longer, that one starts, takes a newer duty and confirms that one request. Only then does
-  the first unit rest.
+- **Handover.** Once its turn and its least run are over, a unit waits for the least worn standby to
+  say that it's rested, and asks it. Unless another unit has waited longer, that one starts, takes a
+  newer duty and confirms that one request. Only then does the first unit rest.
 - **Silence.** A standby unit starts as an *extra* if all its peers are silent, or if a running unit
-  is and it's next in line. An extra takes over a slot that stays silent, or stands down once every
-  slot has been heard from for a timeout.
+  is and it's next in line: after extras come rested standbys and then the others, less worn first.
+  An extra takes over a slot that stays silent, or stands down once it has had its least run and
+  every slot has been heard from for a timeout.
 
 The rules are in src/controller.stet, src/peers.stet and src/protocol.stet, which don't depend on
 the simulator. NOTES.md has the decisions that the spec left open.
@@ -66,31 +79,39 @@ controllers crash:
 - In every handover, the replacement really is running, unless it has crashed.
 - That replacement last started for this very unit, and has to rest before it can start for another.
   So one replacement never relieves two units.
-- A unit with no peer in contact is cooling, unless its controller is down.
+- No unit starts to relieve another before it's rested, and none goes to rest before its least run
+  is complete.
+- A unit with no peer in contact is cooling, rested or not, unless its controller is down.
 - Once no running unit has sent a message from some slots for a timeout, a standby unit stays at
-  rest only if, for each such slot, a peer in contact last said that it's extra or less worn. A
+  rest only if, for each such slot, a peer in contact is ahead of it in line by its last word. A
   controller gets a timeout after a restart to notice. That those peers do cover is only tested.
 - The total time short counts every second that the room is short, and no other.
+- Every start is counted, and so is every one that's marked as early. A unit's meter marks a start
+  exactly when its time off is under `--min-rest`. That the simulator gives the meter the right
+  times, and passes on its mark, is only tested.
 
 **Of each controller,** whatever it's sent:
 - It rests on a message only if that's from the replacement that it asked, says that it's running,
   and answers the latest request within a timeout.
-- Otherwise it rests only if it has no duty, hasn't been needed for a timeout, and each slot has a
-  peer in contact that last said it's on duty there. Then it does rest.
+- Otherwise it rests only if it has no duty, has had its least run, hasn't been needed for a
+  timeout, and each slot has a peer in contact that last said it's on duty there. Then it does rest.
 - It reports a handover exactly when its job passes on a confirmation in time, even if it has to
   cool on for a silent unit.
 - A repeated, overtaken or late message doesn't count as contact, and doesn't change what it does.
   A restart forgets what was heard, so after one, a repeat counts unless it's also late.
-- It asks for relief once its turn is over, if there's anyone to ask, and not before. It asks the
-  peer that reported the fewest running hours, of those in contact that last said they were on
-  standby. It drops a request once that has expired, or its unit is no longer one of those.
-- On standby, it accepts a fresh request, for a full turn, unless a peer in contact last said that
+- It asks for relief once its turn and its least run are over, and not before. It asks only the peer
+  that reported the fewest running hours, of those in contact that last said they were on standby,
+  and does so as soon as that peer says it's rested. It drops a request once that has expired, or
+  its unit is no longer in contact, on standby and rested.
+- Once rested, it accepts a fresh request, for a full turn, unless a peer in contact last said that
   it has waited longer, and hasn't been heard to be replaced. It accepts none while it runs.
 - On standby, it starts if more slots are silent than there are peers ahead of it in line, and it
   never goes to rest while a slot is silent. The first extra takes over a slot that stays silent,
   with a duty that's newer than any it has heard of there since it last restarted.
 - It gives up its duty exactly when it has fresh word of a newer one in the same slot.
-- It counts each second that it cools, and its messages give its true status, hours and wait.
+- It counts each second that it cools, and its messages give its true status, rest, hours and wait.
+  During its least run, they give no wait.
+- It times its rest from when it stops, and its least run from its latest start or restart.
 - It cools after a restart, and keeps its hours, its duty and the end of its turn.
 
 **Where the proofs stop.** What a peer in contact last said may be a timeout old. The cluster's
@@ -106,10 +127,10 @@ its own record of hours, turns and who can reach whom, and checks what the units
 - No unit rests in a room that's short, except within two timeouts of a crash. That's no guarantee:
   a test in src/cluster.tests picks just the wrong messages to lose, and it takes two and a half.
 - Every request for relief goes out on time, to the reachable standby that really had the fewest
-  hours when it last got word through.
+  hours when it last got word through, and only if that one was rested then.
 - Once the faults end, the extras stand down and turns go on, to the least worn units.
 
-Other tests cover that the printed report has every handover and shortage, what it says of cuts,
-that each message arrives when the simulated network says, the rates of faults, the options, the
-shorter first turns, even wear, that a unit which waits for relief gets it, and which of two duties
-is the newer.
+Other tests cover that the printed report has every handover, shortage and early start, what it
+says of cuts, that each message arrives when the simulated network says, the rates of faults, the
+options, the shorter first turns, even wear, that a unit which waits for relief gets it, that just
+the first in line cover for a crash on a perfect network, and which of two duties is the newer.
