@@ -43,7 +43,8 @@
   and a return from a crash. Taking or losing a duty while cooling isn't one.
 - A start is early if the unit has been off for less than `--min-rest`, whether resting or down. The
   beginning of the run is never early. A unit that returns from a crash starts, rested or not.
-- A confirmation is stale unless it answers the unit's latest request within a timeout of the asking.
+- A confirmation is stale unless it answers the unit's latest request within a timeout of the
+  asking.
 - A relieved unit cools on as an extra if its confirmation was stale or another running unit is
   silent. Only the second counts as a handover. Nor does a takeover count as one.
 - The line to cover for a silent unit is extras, rested standbys and then the other standbys, with
@@ -58,7 +59,7 @@
 - Running hours, the duty and the end of its turn survive a crash, and the clock keeps going. What
   was heard doesn't, so a restarted controller takes a timeout to notice a silent unit.
 - A cut stops the messages that are sent during it, which count as lost. Those on their way arrive.
-- Units that are cut off together can still reach each other, so a cut around all of them is refused.
-  Where cuts overlap, a unit is reported as reconnected when the last that names it ends.
+- Units that are cut off together can still reach each other, so a cut around all of them is
+  refused. Where cuts overlap, a unit is reported as reconnected when the last that names it ends.
 - A run exits with 0 even if the room was short, and with 2 for a wrong option. That includes
   `--units` above 1000, and a `--min-run` that's longer than `--turn`.

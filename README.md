@@ -55,9 +55,9 @@ Time and memory grow with the square of `--units`, which may be up to 1000. A ye
 about 13 seconds, and five minutes of 1,000 units take about 30 seconds and 250 MB.
 
 ## How it works
-- **Contact.** Every second, each controller tells each peer its state, and echoes that peer's latest
-  timestamp. A message counts only if it echoes a timestamp from within the last `--timeout`, so
-  clocks needn't agree.
+- **Contact.** Every second, each controller tells each peer its state, and echoes that peer's
+  latest timestamp. A message counts only if it echoes a timestamp from within the last `--timeout`,
+  so clocks needn't agree.
 - **Duties.** The room has one slot for each unit that must run. A unit holds a *duty* in one slot,
   and gives it up only on hearing of a newer duty in that slot.
 - **Handover.** Once its turn and its least run are over, a unit waits for the least worn standby to
