@@ -1,11 +1,13 @@
 # Notes
 
 ## Open questions about the spec
-- **Who covers if a unit's rest ends in the very second that a silence is noticed?** Its peers
-  haven't yet had the message that says it's rested, so it and another standby could each think
-  that they're first, and both start. Only as many may cover as are missing, so in the line to cover
-  a peer counts as rested if its last message had a second of rest to go. Requests for relief still
-  wait for the message that says it's rested.
+- **May an order stop a unit that has only just relieved another?** Its confirmation may still be on
+  the way, so the other could rest on the word of a unit that has stopped, or has started again for
+  a third. Rules 2 to 4 come first. The turn ends and the job passes as ordered, but the unit cools
+  on as an extra if it started within the last timeout and hadn't heard, before that second, that
+  the other's request is closed. That's reported as a handover. With no faults it never happens.
+- **Does an order cut a least run short?** The ticket doesn't name `--min-run`, so rule 8 comes
+  first. The turn ends at once, and the unit asks for relief when its least run is complete.
 
 ## Rules that must always hold
 1. Whatever the network does, the room is never short by more units than have a controller down.
@@ -23,6 +25,9 @@
 9. Neither `--min-rest` nor `--min-run` ever holds back a unit that has lost contact or is next in
    line to cover.
 10. Every start is counted, and exactly the early ones are marked.
+11. Every order within the run is reported once, and truly.
+12. An order never lengthens a turn, or moves the end of another unit's turn.
+13. Without `--end-turn`, no turn is cut short, and none of the rules on orders changes a run.
 
 ## Other rules that a user would notice
 - A unit stops while its controller is down, and its turn doesn't pause.
@@ -45,19 +50,29 @@
   beginning of the run is never early. A unit that returns from a crash starts, rested or not.
 - A confirmation is stale unless it answers the unit's latest request within a timeout of the
   asking.
-- A relieved unit cools on as an extra if its confirmation was stale or another running unit is
-  silent. Only the second counts as a handover. Nor does a takeover count as one.
+- A relieved unit cools on as an extra if its confirmation was stale, another running unit is
+  silent, or its own confirmation may still count. The first doesn't count as a handover, and nor
+  does a takeover.
 - The line to cover for a silent unit is extras, rested standbys and then the other standbys, with
   the fewest hours and then the lowest number first in each group of standbys. Only as many cover as
-  are missing, even if that sometimes takes over two timeouts.
+  are missing, even if that sometimes takes over two timeouts. In that line, a peer counts as rested
+  if its last message had one second of rest to go.
 - A unit that covers for a silent one takes over its duty after a second timeout, if it has a peer
   in contact, and starts a full turn. The silent unit becomes extra when it's back. If it's heard
   sooner, it keeps its duty. It may also get its duty back if the other never heard it in that duty,
   or has restarted since.
 - A replacement may crash with its confirmation on the way. Nobody can tell, so the old unit rests,
   and the room is short until the silence is noticed.
-- Running hours, the duty and the end of its turn survive a crash, and the clock keeps going. What
-  was heard doesn't, so a restarted controller takes a timeout to notice a silent unit.
+- Running hours, the duty, the end of its turn and how long its confirmation may count survive a
+  crash, and the clock keeps going. What was heard doesn't, so a restarted controller takes a
+  timeout to notice a silent unit.
+- An order ends the turn of a unit that's on duty, even if it's cut off, and its wait counts from
+  that second. A turn that's already over keeps its end. The unit is then relieved like any other,
+  so it waits its turn in the queue, and for the least worn standby to be rested.
+- An order to a unit that's on standby, extra or down changes nothing, and isn't kept for later.
+- Orders take effect after that second's cuts, crashes and returns, and before its messages arrive,
+  lowest number first. A unit named twice for one second gets one order. An order at or after the
+  end of the run does nothing, but is still refused if it names a unit that isn't there.
 - A cut stops the messages that are sent during it, which count as lost. Those on their way arrive.
 - Units that are cut off together can still reach each other, so a cut around all of them is
   refused. Where cuts overlap, a unit is reported as reconnected when the last that names it ends.
