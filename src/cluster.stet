@@ -157,6 +157,15 @@ pub fn Cluster.restart(edit self, unit: Unit, now: Seconds) {
   @up_since = proof_only(@up_since.with_item_at(unit, now))
 }
 
+// Gives the operator's order at a unit's panel, so no cut can stop it. Returns whether the unit had
+// a turn to end.
+pub fn Cluster.end_turn(edit self, unit: Unit, now: Seconds) -> Bool {
+  require now >= @clock
+
+  @clock = now
+  not @is_down[unit] and @controllers[unit].end_turn(now)
+}
+
 // Sends one copy of what a controller has to tell a peer.
 pub fn Cluster.send(edit self, from: Unit, to: Unit, now: Seconds, arrives_at: Seconds) {
   require not @is_down[from] and from != to and now == @clock

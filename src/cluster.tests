@@ -43,6 +43,29 @@ test "a crash leaves the room short until the silence is noticed" {
   expect cluster.run(80, 100) == [(82, 0, :superseded_by(1)), (93, 0, :stood_down)]
 }
 
+test "a handover follows an order by two seconds, and the replacement gets a full turn" {
+  var cluster = Cluster(policy)
+  _ = cluster.run(0, 40)
+  expect cluster.end_turn(0, 40)
+  expect cluster.run(40, 150) == [
+    (41, 1, :relieving(0)),
+    (42, 0, :relieved_by(1)),
+    (142, 2, :relieving(1)),
+    (143, 1, :relieved_by(2)),
+  ]
+}
+
+test "an order to a unit that's extra, on standby or down isn't kept for later" {
+  var cluster = Cluster(policy)
+  expect not cluster.end_turn(1, 0)
+  _ = cluster.run(0, 40)
+  expect not cluster.end_turn(1, 40)
+  cluster.crash(0)
+  expect not cluster.end_turn(0, 40)
+  cluster.restart(0, 40)
+  expect cluster.run(40, 150) == [(101, 1, :relieving(0)), (102, 0, :relieved_by(1))]
+}
+
 // A room whose turns may end faster than they can be handed over. Nothing is lost, but some units
 // are slower to be heard than others.
 type Rush { need: Need, spares: Spares, turn: Turn, min_rest: Rest, lags: [Lag; 10] }

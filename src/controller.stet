@@ -136,6 +136,23 @@ pub fn Controller.restart(edit self, now: Seconds) {
   }
 }
 
+// Ends the turn on the operator's order, and returns whether there was one. A real controller has
+// to save the new end, as it does a new duty.
+pub fn Controller.end_turn(edit self, now: Seconds) -> Bool {
+  claim result == ((old self).duty() is not none)
+
+  // A turn that's already over keeps its end, so none is lengthened. Nothing else changes.
+  claim if (old @role) is :on_duty(turn) and now < turn.ends_at {
+    self == Controller { ..old self, role: :on_duty(Turn { ..turn, ends_at: now }) }
+  } else {
+    self == old self
+  }
+
+  :on_duty(turn) = @role else return false
+  @role = :on_duty(Turn { ..turn, ends_at: min(turn.ends_at, now) })
+  true
+}
+
 pub fn Controller.is_cooling(self) -> Bool { @role is not :standby(_) }
 
 // Whether the unit is on standby, and has been off for long enough to relieve another.

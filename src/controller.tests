@@ -339,3 +339,34 @@ test "losing a duty doesn't begin a least run" {
   bench.run_to(80, [0, 1, 2])
   expect bench.cooling() == [1]
 }
+
+fn Bench.end_turn(edit self, unit: Unit) -> Bool {
+  @units[unit].end_turn(@now + clock_offset(unit))
+}
+
+test "an order ends a turn at once, and the wait counts from then" {
+  var bench = Bench(3, need: 1)
+  bench.run_to(40, [0, 1, 2])
+  expect bench.end_turn(0)
+  bench.run_to(41, [0, 1, 2])
+  expect bench.units[0].requests()?.to == 1 and bench.message(0, 1).overdue == 1
+}
+
+test "a turn that's already over keeps its end" {
+  var bench = Bench(2, need: 2)
+  bench.run_to(130, [0, 1])
+  expect bench.end_turn(1)
+  expect bench.message(1, 0).overdue == 30
+}
+
+test "an order doesn't cut a least run short" {
+  var bench = Bench(3, need: 1, min_run: 50)
+  bench.run_to(60, [0, 1, 2])
+  bench.units[0].restart(bench.now + clock_offset(0))
+  bench.run_to(70, [0, 1, 2])
+  expect bench.end_turn(0)
+  bench.run_to(109, [0, 1, 2])
+  expect bench.units[0].requests() is none and bench.message(0, 1).overdue == 0
+  bench.run_to(110, [0, 1, 2])
+  expect bench.units[0].requests()?.to == 1 and bench.message(0, 1).overdue == 40
+}
