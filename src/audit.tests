@@ -16,6 +16,7 @@ type Trouble {
   delay: Delay,
   has_crashes: Bool,
   has_cuts: Bool,
+  has_orders: Bool,
   min_rest: Rest?,
   min_run_percent: Percent?,  // of a turn
 }
@@ -103,6 +104,17 @@ fn Audit.make_trouble(edit self, trouble: Trouble) {
     6 => for peer in 0..trouble.units { @cut_links.extend([(unit, peer), (peer, unit)]) }
     7..=14 => @cut_links.retain(link => link.0 != unit and link.1 != unit)
     else => {}
+  }
+}
+
+// Orders come often, so that many of them find a unit that has only just relieved another.
+fn Audit.give_orders(edit self) {
+  for unit in 0..@cluster.policy.units {
+    if @rng.below(8) != 0 { continue }
+
+    is_on_duty = @cluster.is_cooling(unit) and @cluster.controllers[unit].duty() is not none
+    expect @cluster.end_turn(unit, @now) == is_on_duty
+    if is_on_duty and @now < @records[unit].turn_ends_at { @records[unit].turn_ends_at = @now }
   }
 }
 
@@ -209,12 +221,19 @@ fn Audit.check_change(edit self, unit: Unit, change: Change) {
       @records[unit].cooling_since = @now
       @records[unit].turn_ends_at = @now + @cluster.policy.turn
     }
-    :relieved_by(replacement) | :relieved_but_needed(replacement) => {
+    :relieved_by(replacement)
+        | :relieved_but_needed(replacement)
+        | :relieved_but_bound(replacement) => {
       // The replacement started for this unit, lately, and hasn't relieved another or rested since.
       expect @records[replacement].started_for.take() == unit
       expect @now - @records[replacement].started_at <= @cluster.policy.timeout
       expect @cluster.controllers[replacement].is_cooling()
       if change is :relieved_by(_) { @check_stop(unit) }
+
+      // Only a unit that has just relieved another cools on for that, so it takes an order.
+      if change is :relieved_but_bound(_) {
+        expect @now - @records[unit].started_at <= @cluster.policy.timeout
+      }
     }
     :stood_down => @check_stop(unit)
     :took_duty => @records[unit].turn_ends_at = @now + @cluster.policy.turn
@@ -261,6 +280,7 @@ fn Audit.check_room(self) {
 fn Audit.endure(edit self, trouble: Trouble, length: Seconds) {
   for _ in 0..length {
     @make_trouble(trouble)
+    if trouble.has_orders { @give_orders() }
     _ = @step(trouble.loss, trouble.delay)
   }
 }

@@ -4,7 +4,7 @@
 part proofs/handovers, proofs/silence
 
 import ./controller { Change, Controller, keeps_promises }
-import ./protocol { Duty, Message, Policy, Seconds, Unit, is_past }
+import ./protocol { Duty, Handover, Message, Policy, Seconds, Unit, is_past }
 
 pub type Cluster {
   pub readonly policy: Policy,
@@ -25,8 +25,12 @@ pub type Cluster {
   claim every unit, controller in @controllers { is_member(controller, unit, @policy, @clock) }
 
   // Every confirmation that could still count is true, wherever it is in the network.
+  claim every controller in @controllers {
+    is_kept(controller.confirms(), controller, @controllers, @clock)
+  }
+
   claim every _, messages in @in_flight {
-    every message in messages { is_truthful(message, @controllers, @policy, @clock) }
+    every message in messages { is_truthful(message, @controllers, @clock) }
   }
 
   // No controller thinks that a slot was filled later than it really was.
@@ -59,7 +63,7 @@ spec fn are_backed(controllers: [Controller], messages: [Message]) -> Bool {
 // unit. It starts for one unit at a time, so it has to rest and start again before it relieves
 // another.
 spec fn is_running_for(replacement: Controller, unit: Unit) -> Bool {
-  replacement.is_cooling() and replacement.started_for is some(request) and request.from == unit
+  replacement.is_cooling() and replacement.started_for() is some(request) and request.from == unit
 }
 
 // Whether a unit has a peer in contact, and one that's ahead of it in line for each silent slot. A
@@ -224,7 +228,7 @@ pub fn Cluster.advance(edit self, now: Seconds) -> List<(Unit, Change)> {
   arrivals = @in_flight.swap_remove(now) else []
   for message in arrivals {
     invariant are_backed(@controllers, arrivals)
-    invariant every other in arrivals { is_truthful(other, @controllers, @policy, now) }
+    invariant every other in arrivals { is_truthful(other, @controllers, now) }
     invariant are_reported(changes, old @controllers, @controllers, now)
     invariant are_honored(changes, @controllers, @policy, now)
     invariant gain_no_time(old @controllers, @controllers, now)
@@ -260,10 +264,10 @@ pub fn Cluster.advance(edit self, now: Seconds) -> List<(Unit, Change)> {
 
 fn Cluster.deliver(edit self, message: Message, now: Seconds) -> Change? {
   proved require if message.status is :on_duty(duty) { is_held(@controllers, duty) }
-  proved require now == @clock and is_truthful(message, @controllers, @policy, now)
+  proved require now == @clock and is_truthful(message, @controllers, now)
   proved require was_sent(message, @spoken_for_at, now)
   claim every unit, controller in @controllers {
-    keeps_promises(old @controllers[unit], controller, now)
+    keeps_promises(old @controllers[unit], controller, now, message)
   }
 
   claim if result is some(change) { is_honored(message.to, change, @controllers, @policy, now) }

@@ -66,6 +66,45 @@ test "an order to a unit that's extra, on standby or down isn't kept for later" 
   expect cluster.run(40, 150) == [(101, 1, :relieving(0)), (102, 0, :relieved_by(1))]
 }
 
+test "on a perfect network, even a turn that has just begun ends in two seconds" {
+  at = each(102..115)
+  var cluster = Cluster(policy)
+  expect cluster.run(0, at)[2] == (101, 1, :relieving(0))
+  expect cluster.end_turn(1, at)
+  expect cluster.run(at, 150).last_items(2)
+    == [(at + 1, 2, :relieving(1)), (at + 2, 1, :relieved_by(2))]
+}
+
+// Unit 1 starts for unit 0, which hears nothing more until the last second of its request. By then
+// an order has passed the job on to unit 2. A crash doesn't make unit 1 forget its promise.
+test "a unit doesn't rest on an order while its own confirmation could count" {
+  has_crash = each(false, true)
+  var cluster = Cluster(policy), log = List<(Seconds, Unit, Change)>()
+  _ = cluster.run(0, 101)
+  for now in 101..130 {
+    if now == 105 and has_crash { cluster.crash(1) }
+    if now == 105 and has_crash { cluster.restart(1, now) }
+    if now == 106 { expect cluster.end_turn(1, now) }
+    for (unit, change) in cluster.advance(now) { log.push((now, unit, change)) }
+
+    for from in 0..3 {
+      for to in 0..3 {
+        if from != to {
+          cluster.send(from, to, now, max(now + 1, if to == 0 { 110 } else { 0 }))
+        }
+      }
+    }
+  }
+
+  expect log == [
+    (101, 1, :relieving(0)),
+    (107, 2, :relieving(1)),
+    (108, 1, :relieved_but_bound(2)),
+    (110, 0, :relieved_by(1)),
+    (119, 1, :stood_down),
+  ]
+}
+
 // A room whose turns may end faster than they can be handed over. Nothing is lost, but some units
 // are slower to be heard than others.
 type Rush { need: Need, spares: Spares, turn: Turn, min_rest: Rest, lags: [Lag; 10] }

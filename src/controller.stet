@@ -17,6 +17,13 @@ data Extra {
   alone_at: Seconds,   // the last time that it had no peer in contact, or else when it became extra
 }
 
+// A unit that starts for a request promises to cool for as long as its confirmation could count. A
+// full turn outlasts that, but one that the operator ends may not.
+data Promise {
+  request: Handover,
+  until: Seconds,  // the last second in which the unit may not rest
+}
+
 type Role = standby(since: Seconds) | extra(Extra) | on_duty(Turn)
 
 // A change in what a unit is doing.
@@ -24,6 +31,7 @@ pub type Change =
   | relieving(Unit)            // It started cooling, at this unit's request.
   | relieved_by(Unit)          // It rests, since this unit has confirmed.
   | relieved_but_needed(Unit)  // This unit has confirmed, but it cools on for a silent one.
+  | relieved_but_bound(Unit)   // This unit has confirmed, but it cools on to keep its promise.
   | lost_contact               // It started cooling, since every peer is silent.
   | covering                   // It started cooling, since a running unit is silent.
   | took_duty                  // It was extra, and has begun a turn in a silent unit's place.
@@ -33,7 +41,7 @@ pub type Change =
 // Returns the unit that took the job, if this change is a handover.
 pub fn Change.replacement(self) -> Unit? {
   match self {
-    :relieved_by(other) | :relieved_but_needed(other) => other
+    :relieved_by(other) | :relieved_but_needed(other) | :relieved_but_bound(other) => other
     :relieving(_) | :lost_contact | :covering | :took_duty | :superseded_by(_) | :stood_down => none
   }
 }
@@ -56,8 +64,8 @@ pub type Controller {
   role: Role,
   pub readonly peers: Peers,
 
-  // The request that it last started for, even if it has since crashed or lost that duty.
-  pub readonly started_for: ProofOnly<Handover?> = proof_only(none),
+  // For the request that it last started for, even if it has since crashed or lost that duty.
+  promise: Promise? = none,
 }
   claim @unit < @policy.units and @peers.fits(@policy)
   claim if @role is :on_duty(turn) { turn.duty.holder == @unit }
@@ -69,17 +77,17 @@ pub type Controller {
 
   // A unit has to rest before it can start for another request.
   claim every method {
-    @started_for == old @started_for or not (old self).is_cooling()
+    @started_for() == (old self).started_for() or not (old self).is_cooling()
   }
 
-// Whether the unit started for this request, and can't rest until the request has expired. This
-// compares the times of two controllers, so it's only of use in a cluster that has one clock.
-pub spec fn Controller.honors(self, request: Handover) -> Bool {
-  expires_at = request.asked_at + @policy.timeout
-  request.to == @unit and @started_for == request and match @role {
+pub spec fn Controller.started_for(self) -> Handover? { @promise?.request }
+
+// Whether the unit started for this request, and can't rest until after the given second.
+pub spec fn Controller.honors(self, request: Handover, until: Seconds) -> Bool {
+  request.to == @unit and @promise is some(promise) and promise.request == request and match @role {
     :standby(_) => false
-    :extra(extra) => extra.needed_at >= request.asked_at
-    :on_duty(turn) => turn.ends_at > expires_at
+    :extra(extra) => extra.needed_at + @policy.timeout >= until
+    :on_duty(_) => promise.until >= until
   }
 }
 
@@ -88,10 +96,22 @@ pub spec fn Controller.is_needed(self, now: Seconds) -> Bool {
   @role is :on_duty(_) or (@role is :extra(extra) and extra.needed_at == now)
 }
 
-// Whatever a unit has confirmed stays true for as long as the confirmation could count.
-pub spec fn keeps_promises(before: Controller, after: Controller, now: Seconds) -> Bool {
-  if before.started_for is some(request) and 0 <= now - request.asked_at <= before.policy.timeout {
-    not before.honors(request) or after.honors(request)
+// Whatever a unit has confirmed stays true for the rest of this second. It also stays true for as
+// long as the confirmation could count, unless the message just heard closes the request. This
+// compares the times of two controllers, so it's only of use in a cluster that has one clock.
+pub spec fn keeps_promises(
+  before: Controller,
+  after: Controller,
+  now: Seconds,
+  heard: Message?,
+) -> Bool {
+  if before.started_for() is some(request)
+      and 0 <= now - request.asked_at <= before.policy.timeout {
+    expires_at = request.asked_at + before.policy.timeout
+    (not before.honors(request, now) or after.honors(request, now))
+      and (not before.honors(request, expires_at)
+        or after.honors(request, expires_at)
+        or (heard is some(message) and message.closes(request)))
   } else {
     true
   }
@@ -116,17 +136,17 @@ pub fn Controller.new(unit: Unit, policy: Policy, now: Seconds) -> Controller {
 
 fn extra_from(now: Seconds) -> Role { :extra(Extra { needed_at: now, alone_at: now }) }
 
-// Starts again after a crash. Only the running time, the duty and the end of its turn survive one,
-// so a real controller has to save a new duty before it sends another message.
+// Starts again after a crash. Only the running time, the duty, the end of its turn and its promise
+// survive one, so a real controller has to save a new duty before it sends another message.
 pub fn Controller.restart(edit self, now: Seconds) {
   claim @is_cooling() and @is_needed(now) and @duty() == (old self).duty()
   claim @turn_ends_at() == (old self).turn_ends_at() and @run_time == old @run_time
-  claim @started_at == now
+  claim @started_at == now and @promise == old @promise
 
   // All that was asked or heard before the crash is forgotten.
   claim @requests() is none and @confirms() is none
   claim @peers == Peers(@policy, now)
-  claim keeps_promises(old self, self, now)
+  claim keeps_promises(old self, self, now, heard: none)
 
   @started_at = now
   @peers = Peers(@policy, now)
@@ -231,8 +251,7 @@ pub fn Controller.message_to(self, to: Unit, now: Seconds) -> Message {
   }
 }
 
-// A request expires after a timeout. A turn is longer than that, so a replacement can't have
-// finished its turn and stopped while its confirmation still counts.
+// A request expires after a timeout, so that's the longest that a replacement has to promise.
 fn is_open(request: Handover, policy: Policy, now: Seconds) -> Bool {
   now - request.asked_at <= policy.timeout
 }
@@ -256,8 +275,7 @@ pub fn Controller.receive(edit self, message: Message, now: Seconds) -> Change? 
 
   claim @requests() is none or @requests() == (old self).requests()
 
-  claim if is_past((old self).requests(), now) { keeps_promises(old self, self, now) }
-  claim @started_for == if result is :relieving(_) { message.requests } else { old @started_for }
+  claim if is_past((old self).requests(), now) { keeps_promises(old self, self, now, message) }
 
   // A duty is given up only for a newer one in the same slot.
   claim if (old self).duty() is some(had) and @duty() != had {
@@ -269,6 +287,17 @@ pub fn Controller.receive(edit self, message: Message, now: Seconds) -> Change? 
   claim @peers == (old @peers).after_hearing(message, now)
   claim is_fresh or @role == old @role
   claim @run_time == old @run_time
+
+  // A promise is for a timeout. It's cut short only on fresh word that its request is closed.
+  claim if result is :relieving(_) {
+    @promise is some(made)
+      and message.requests == made.request
+      and made.until == now + @policy.timeout
+  } else if (old @promise) is some(made) and is_fresh and message.closes(made.request) {
+    @promise == Promise { ..made, until: min(made.until, now) }
+  } else {
+    @promise == old @promise
+  }
 
   // No message starts a unit before it's rested, or moves the beginning of its rest.
   claim if (old @role) is :standby(since) and now - since < @policy.min_rest { @role == old @role }
@@ -310,10 +339,12 @@ pub fn Controller.receive(edit self, message: Message, now: Seconds) -> Change? 
     and message.from == request.to
     and now - request.asked_at <= (old @policy).timeout
 
-  // A confirmation that's in time does put the unit to rest, but never while a slot is vacant.
+  // A confirmation that's in time does put the unit to rest, but never while a slot is vacant, or
+  // before its own promise has run out.
   claim if (old self).is_cooling() and @peers.vacancies(now) > 0 { @is_cooling() }
   claim if (old self).requests() is not none and @duty() is none {
-    (not @is_cooling()) == (is_confirmed and @peers.vacancies(now) == 0)
+    is_free = not (@promise is some(made) and now <= made.until)
+    (not @is_cooling()) == (is_confirmed and @peers.vacancies(now) == 0 and is_free)
   }
 
   // No message hastens or puts off an extra's standing down, and a new extra waits in full.
@@ -328,6 +359,12 @@ pub fn Controller.receive(edit self, message: Message, now: Seconds) -> Change? 
   claim (result is :relieved_by(_)) == ((old self).is_cooling() and not @is_cooling())
 
   if not @peers.hear(message, now) { return none }
+
+  // The promise still holds for this second, so the order of its messages makes no difference.
+  if edit @promise is some(promise) and message.closes(promise.request) {
+    promise.until = min(promise.until, now)
+  }
+
   :on_duty(theirs) = message.status else return none
 
   match @role {
@@ -344,7 +381,7 @@ pub fn Controller.receive(edit self, message: Message, now: Seconds) -> Change? 
       duty = Duty { slot: theirs.slot, term: theirs.term + 1, holder: @unit }
       @role = :on_duty(Turn { duty, ends_at: now + @policy.turn, confirms: request })
       @started_at = now
-      @started_for = proof_only(request)
+      @promise = Promise { request, until: now + @policy.timeout }
       :relieving(message.from)
     }
     :extra(_) => none
@@ -360,6 +397,12 @@ pub fn Controller.receive(edit self, message: Message, now: Seconds) -> Change? 
       if @peers.count_vacancies(now) > 0 {
         @role = extra_from(now)
         return :relieved_but_needed(message.from)
+      }
+
+      // The unit that this one relieved may yet rest on its word, so that has to stay true.
+      if @promise is some(promise) and now <= promise.until {
+        @role = extra_from(now)
+        return :relieved_but_bound(message.from)
       }
 
       @role = :standby(since: now)
@@ -443,7 +486,7 @@ pub fn Controller.tick(edit self, now: Seconds) -> Change? {
 
   claim if (old self).duty() is some(had) { @duty() == had }
   claim @confirms() == (old self).confirms() and result?.replacement() is none
-  claim keeps_promises(old self, self, now) and @started_for == old @started_for
+  claim keeps_promises(old self, self, now, heard: none) and @promise == old @promise
   claim if (old self).turn_ends_at() is some(end) { @turn_ends_at() == end }
 
   // Each second of cooling counts toward the unit's hours, and no other.

@@ -370,3 +370,29 @@ test "an order doesn't cut a least run short" {
   bench.run_to(110, [0, 1, 2])
   expect bench.units[0].requests()?.to == 1 and bench.message(0, 1).overdue == 40
 }
+
+test "a replacement that hears no more from the old unit may rest a timeout after it started" {
+  var bench = at_end_of_turn()
+  expect bench.send(0, 1) == :relieving(0)
+  expect bench.end_turn(1)
+  bench.run_to(102, [1, 2])
+  expect bench.send(1, 2) == :relieving(1)
+
+  bench.now = each(111, 112)
+  change = bench.deliver(bench.message(2, 1))
+  expect change == if bench.now == 111 { :relieved_but_bound(2) } else { :relieved_by(2) }
+}
+
+test "a message from before the request doesn't free a restarted replacement of its promise" {
+  var bench = Bench(3, need: 1)
+  bench.run_to(99, [0, 1, 2])
+  earlier = bench.message(0, 1)
+  bench.run_to(100, [0, 1, 2])
+  expect bench.send(0, 1) == :relieving(0)
+
+  bench.units[1].restart(bench.now + clock_offset(1))
+  _ = bench.deliver(earlier)
+  expect bench.end_turn(1)
+  bench.run_to(105, [1, 2])
+  expect bench.units[1].duty() is none and bench.cooling() == [0, 1, 2]
+}

@@ -58,6 +58,12 @@ pub data Message {
   confirms: Handover? = none,
 }
 
+// Whether the message shows that the asker no longer has this request open. It never opens one
+// again, so no confirmation of it can count after that.
+pub fn Message.closes(self, request: Handover) -> Bool {
+  @from == request.from and @sent_at > request.asked_at and @requests != request
+}
+
 // A unit is in one slot at most, so it takes as many units as there are slots to fill them all.
 pub proof fn one_unit_for_each_slot(slots: [Size?], need: Int) {
   require every slot in 0..need { slots.any(held => held is some(s) and s == slot) }

@@ -52,6 +52,10 @@ fn describe_change(unit: Str, change: Change) -> Text {
     :relieved_but_needed(other) => {
       "HANDOVER: {unit} is relieved by {name(other)}, but cools on: a running unit is silent"
     }
+    :relieved_but_bound(other) => {
+      "HANDOVER: {unit} is relieved by {name(other)}, but cools on: "
+        + "its own confirmation may still count"
+    }
     :lost_contact => "{unit} starts: it has lost contact with its peers"
     :covering => "{unit} starts: a running unit is silent"
     :took_duty => "{unit} begins a turn in a silent unit's place"

@@ -46,6 +46,7 @@ test "the events tell the whole run, and the totals agree with them" (
         }
         :changed(unit, :took_duty | :superseded_by(_) | :relieved_but_needed(_), mark) =>
           expect cooling.has(unit) and mark is none
+        :changed(_, :relieved_but_bound(_), _) => expect false
         :crashed(unit) => cooling.retain(other => other != unit)
         :short(count) => reported_short = count
         :restored(after) => {
