@@ -21,21 +21,26 @@ pub Span is FromText {
   fn read(text: Str) -> Span? {
     (numbers, times) = text.cut('@')
     (from, length) = (try times).cut('+')
-    var units = List<Unit>()
-    for number in numbers.split(',') {
-      units.push_unique(try Unit.of(try number.parse_digits(10) - 1))
-    }
-
+    units = try parse_units(numbers)
     span = Span { units, from: try parse_seconds(from), length: try parse_seconds(try length) }
     if span.length > 0 { span } else { none }
   }
+}
+
+pub fn parse_units(numbers: Str) -> List<Unit>? {
+  var units = List<Unit>()
+  for number in numbers.split(',') {
+    units.push_unique(try Unit.of(try number.parse_digits(10) - 1))
+  }
+
+  units
 }
 
 pub fn is_whole_seconds(length: Duration) -> Bool {
   length >= 0s and length.micros() % 1_000_000 == 0
 }
 
-fn parse_seconds(text: Str) -> Seconds? {
+pub fn parse_seconds(text: Str) -> Seconds? {
   length = try time.parse_duration(text)
   if is_whole_seconds(length) { length.seconds() } else { none }
 }

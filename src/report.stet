@@ -34,6 +34,8 @@ pub fn event_line(now: Seconds, event: Event, policy: Policy) -> Text {
     :returned(unit, early_after) => "{name(unit)} returns, and cools{mark(early_after)}"
     :cut_off(units) => "the network cuts off {names(units)}"
     :reconnected(units) => "the network reconnects {names(units)}"
+    :ordered(unit, true) => "the operator ends {name(unit)}'s turn"
+    :ordered(unit, false) => "the operator finds {name(unit)} with no turn to end"
     :short(cooling) => "SHORT: {cooling} cooling, {policy.need} needed"
     :restored(after) => "cooling is restored, after {length(after)} short"
   }

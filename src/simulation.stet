@@ -4,6 +4,7 @@ import ./cluster { Cluster, cools_after }
 import ./controller { Change }
 import ./meter { Meter }
 import ./network { Faults, Network }
+import ./orders { Order, Schedule }
 import ./outages { Outages, Plan }
 import ./protocol { Policy, Seconds, Unit }
 
@@ -12,6 +13,7 @@ pub data Scenario {
   policy: Policy,
   faults: Faults = Faults {},
   plan: Plan = Plan {},
+  orders: List<Order> = [],
   seed: Int = 1,
 }
 
@@ -22,6 +24,7 @@ pub type Event =
   | returned(Unit, early_after: Seconds?)
   | cut_off(List<Unit>)
   | reconnected(List<Unit>)
+  | ordered(Unit, had_turn: Bool)
   | short(cooling: Int)  // The room has become short, or the size of its shortage has changed.
   | restored(after: Seconds)
 
@@ -38,6 +41,7 @@ pub type Simulation {
   pub readonly cluster: Cluster,
   pub readonly network: Network,
   pub readonly outages: Outages,
+  pub readonly schedule: Schedule,
   pub readonly meters: List<Meter>,
   pub readonly now: Seconds = 0,
   pub readonly totals: Totals = Totals {},
@@ -53,6 +57,7 @@ pub fn Simulation.new(scenario: Scenario) -> Simulation {
     cluster: Cluster(scenario.policy),
     network: Network(scenario.faults, random.stream(scenario.seed, 0)),
     outages: Outages(scenario.plan, scenario.policy.units, random.stream(scenario.seed, 1)),
+    schedule: Schedule(scenario.orders),
     meters: List.filled(scenario.policy.units, Meter()),
   }
 }
@@ -70,6 +75,8 @@ pub fn Simulation.step(edit self) -> List<Event> {
 
   min_rest = @cluster.policy.min_rest
   var events = @apply_outages()
+  if @schedule.has_any(@now) { events.append(@give_orders()) }
+
   spec before = @cluster
   changes = @cluster.advance(@now)
   for at, (unit, change) in changes {
@@ -139,6 +146,18 @@ fn Simulation.apply_outages(edit self) -> List<Event> {
       early_after = @meters[unit].start(@now, @cluster.policy.min_rest)
       events.push(:returned(unit, early_after: early_after))
     }
+  }
+
+  events
+}
+
+fn Simulation.give_orders(edit self) -> List<Event> {
+  var events = List<Event>()
+  for unit in 0..@cluster.policy.units {
+    if not @schedule.names(unit, @now) { continue }
+
+    had_turn = @cluster.end_turn(unit, @now)
+    events.push(:ordered(unit, had_turn: had_turn))
   }
 
   events

@@ -1,6 +1,17 @@
+import ./orders { Order }
 import ./outages { Outage, Span }
 
 type Limit = Int where 0 <= it <= 30
+
+// Orders to four units in no particular order, of which some are repeats and some come after 400s.
+fn random_orders(seed: u32) -> List<Order> {
+  var rng = random.new(seed), orders = List<Order>()
+  for _ in 0..150 {
+    orders.push(Order { units: [Unit(rng.below(4)), Unit(rng.below(4))], at: rng.below(420) })
+  }
+
+  orders
+}
 
 // Works out who is cooling from the reported events alone, so that one that's missing shows up.
 test "the events tell the whole run, and the totals agree with them" (
@@ -8,6 +19,7 @@ test "the events tell the whole run, and the totals agree with them" (
   spares: Bool,
   min_rest: Limit,
   min_run: Limit?,
+  has_orders: Bool,
 ) {
   policy = Policy {
     units: 4,
@@ -22,6 +34,7 @@ test "the events tell the whole run, and the totals agree with them" (
     policy,
     faults: Faults { loss: 15, repeat: 20, delay: 1 },
     plan: Plan { crash_every: 80, cut_every: 80, longest: 40 },
+    orders: if has_orders { random_orders(seed) } else { [] },
     seed,
   })
 
@@ -46,17 +59,21 @@ test "the events tell the whole run, and the totals agree with them" (
         }
         :changed(unit, :took_duty | :superseded_by(_) | :relieved_but_needed(_), mark) =>
           expect cooling.has(unit) and mark is none
-        :changed(_, :relieved_but_bound(_), _) => expect false
+        :changed(unit, :relieved_but_bound(_), mark) =>
+          expect has_orders and cooling.has(unit) and mark is none
         :crashed(unit) => cooling.retain(other => other != unit)
         :short(count) => reported_short = count
         :restored(after) => {
           expect after == timeline.words().last()?.size
           reported_short = none
         }
-        :cut_off(_) | :reconnected(_) => {}
+        :cut_off(_) | :reconnected(_) | :ordered(_, _) => {}
       }
 
-      if event is :changed(_, :relieved_by(_) | :relieved_but_needed(_), _) { handovers += 1 }
+      if event
+          is :changed(_, :relieved_by(_) | :relieved_but_needed(_) | :relieved_but_bound(_), _) {
+        handovers += 1
+      }
     }
 
     for unit in 0..4 { expect cooling.has(unit) == run.cluster.is_cooling(unit) }
@@ -79,6 +96,51 @@ test "the events tell the whole run, and the totals agree with them" (
   expect run.cluster.controllers.map(controller => controller.run_time) == run_times
   expect run.meters.map(meter => meter.starts) == starts
   expect run.meters.map(meter => meter.early_starts) == early_starts
+}
+
+// Works out who is on duty from the reported events alone.
+test "each order is reported once and truly, after the outages and before the messages" (
+  seed: u32,
+) {
+  orders = random_orders(seed)
+  var run = Simulation(Scenario {
+    policy: Policy { units: 4, need: 2, turn: 30, timeout: 6 },
+    faults: Faults { loss: 15, repeat: 20, delay: 1 },
+    plan: Plan { crash_every: 30, cut_every: 80, longest: 10 },
+    orders,
+    seed,
+  })
+
+  var has_duty = [true, true, false, false], is_down = [false; 4]
+  for now in 0..400 {
+    events = run.step()
+    expect events.map(event => stage(event)).is_sorted()
+
+    var reported = List<Int>()
+    for event in events {
+      match event {
+        :ordered(unit, had_turn) => {
+          expect had_turn == (has_duty[unit] and not is_down[unit])
+          reported.push(unit)
+        }
+        :changed(unit, change, _) => has_duty[unit] = change is :relieving(_) | :took_duty
+        :crashed(unit) => is_down[unit] = true
+        :returned(unit, _) => is_down[unit] = false
+        else => {}
+      }
+    }
+
+    due = orders.filter(order => order.at == now)
+    expect reported == [0, 1, 2, 3].filter(unit => due.any(order => order.units.has(unit)))
+  }
+}
+
+fn stage(event: Event) -> Int {
+  match event {
+    :cut_off(_) | :reconnected(_) | :crashed(_) | :returned(_, _) => 0
+    :ordered(_, _) => 1
+    :changed(_, _, _) | :short(_) | :restored(_) => 2
+  }
 }
 
 // A second network with the same seed says when each copy is due. A controller echoes the latest
