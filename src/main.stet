@@ -1,6 +1,7 @@
 // The command, which reads its options, runs one simulation and prints the report as it goes.
 import cli
 import ./network { Faults, Percent }
+import ./orders { Order }
 import ./outages { Outage, Plan, Span }
 import ./protocol { Policy, shortest_timeout }
 import ./report
@@ -28,6 +29,7 @@ data Options {
   delay: Length = 0s,     // each message is delayed by up to this long
   crash: List<Span>,      // crash these controllers for a while, as in 2@3h+20m
   cut: List<Span>,        // cut these units off from the rest for a while, as in 1,2@3h+20m
+  end_turn: List<Order>,  // end these units' turns early, as in 1,2@3h
   crash_every: Period?,   // crash a random controller this often, on average
   cut_every: Period?,     // split the network at random this often, on average
   outage: Period = 30m,   // a random crash or cut lasts up to this long
@@ -39,10 +41,15 @@ data Options {
     min_run <= turn, "--min-run is longer than --turn",
     (crash + cut).all(span => span.units.all(unit => unit < units)),
     "--crash or --cut names a unit that isn't there",
-    cut.all(span => span.units.size < units), "--cut must leave a unit on the other side"
+    cut.all(span => span.units.size < units), "--cut must leave a unit on the other side",
+    end_turn.all(order => order.units.all(unit => unit < units)),
+    "--end-turn names a unit that isn't there"
 
 Options is cli.Cli {
-  length as "--for TIME", crash as "--crash UNITS@AT+FOR", cut as "--cut UNITS@AT+FOR"
+  length as "--for TIME",
+  crash as "--crash UNITS@AT+FOR",
+  cut as "--cut UNITS@AT+FOR",
+  end_turn as "--end-turn UNITS@AT"
 }
 
 fn Options.scenario(self) -> Scenario {
@@ -63,6 +70,7 @@ fn Options.scenario(self) -> Scenario {
       cut_every: @cut_every?.seconds(),
       longest: @outage.seconds(),
     },
+    orders: @end_turn,
     seed: @seed,
   }
 }

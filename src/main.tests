@@ -378,6 +378,207 @@ test "only a start begins a least run, and a crash on standby doesn't restart a 
   )
 }
 
+test "an order ends a turn, and one at the end of the run does nothing" with scenarios {
+  expect_output(
+    "--units 3 --need 1 --turn 10m --for 15m --end-turn 1@4m --end-turn 3@15m",
+    """
+      1 of 3 units must run, in turns of 10m. All are cooling at the start.
+      00:00:17  unit 2 was extra, and stands down
+      00:00:17  unit 3 was extra, and stands down
+      00:04:00  the operator ends unit 1's turn
+      00:04:01  unit 2 starts, to relieve unit 1
+      00:04:02  HANDOVER: unit 1 rests, relieved by unit 2
+      00:14:02  unit 3 starts, to relieve unit 2
+      00:14:03  HANDOVER: unit 2 rests, relieved by unit 3
+      After 15m:
+        unit 1 ran for 4m 2s, 1 start
+        unit 2 ran for 10m 19s, 2 starts
+        unit 3 ran for 1m 15s, 2 starts
+        5,400 messages: 0 lost, 0 delayed, 0 repeated
+        2 handovers
+        never short of cooling
+      """,
+  )
+}
+
+test "after an order, the job goes to the least worn standby" with scenarios {
+  expect_output(
+    "--units 3 --need 1 --turn 10m --for 8m --cut 2@1m+1m --end-turn 1@5m",
+    """
+      1 of 3 units must run, in turns of 10m. All are cooling at the start.
+      00:00:17  unit 2 was extra, and stands down
+      00:00:17  unit 3 was extra, and stands down
+      00:01:00  the network cuts off unit 2
+      00:01:14  unit 2 starts: it has lost contact with its peers
+      00:02:00  the network reconnects unit 2
+      00:02:17  unit 2 was extra, and stands down
+      00:05:00  the operator ends unit 1's turn
+      00:05:01  unit 3 starts, to relieve unit 1
+      00:05:02  HANDOVER: unit 1 rests, relieved by unit 3
+      After 8m:
+        unit 1 ran for 5m 2s, 1 start
+        unit 2 ran for 1m 20s, 2 starts
+        unit 3 ran for 3m 16s, 2 starts
+        2,880 messages: 240 lost, 0 delayed, 0 repeated
+        1 handover
+        never short of cooling
+      """,
+  )
+}
+
+test "orders are given lowest number first, and once to a unit that's named twice" with scenarios {
+  expect_output(
+    "--units 4 --need 2 --turn 20m --for 12m --end-turn 4,2@5m --end-turn 2@300s",
+    """
+      2 of 4 units must run, in turns of 20m. All are cooling at the start.
+      00:00:17  unit 3 was extra, and stands down
+      00:00:17  unit 4 was extra, and stands down
+      00:05:00  the operator ends unit 2's turn
+      00:05:00  the operator finds unit 4 with no turn to end
+      00:05:01  unit 3 starts, to relieve unit 2
+      00:05:02  HANDOVER: unit 2 rests, relieved by unit 3
+      00:10:01  unit 4 starts, to relieve unit 1
+      00:10:02  HANDOVER: unit 1 rests, relieved by unit 4
+      After 12m:
+        unit 1 ran for 10m 2s, 1 start
+        unit 2 ran for 5m 2s, 1 start
+        unit 3 ran for 7m 16s, 2 starts
+        unit 4 ran for 2m 16s, 2 starts
+        8,640 messages: 0 lost, 0 delayed, 0 repeated
+        2 handovers
+        never short of cooling
+      """,
+  )
+}
+
+test "a unit that's extra or down has no turn to end" with scenarios {
+  expect_output(
+    "--units 3 --need 1 --turn 10m --for 11m --end-turn 2@5s --crash 1@2m+10s --end-turn 1@2m",
+    """
+      1 of 3 units must run, in turns of 10m. All are cooling at the start.
+      00:00:05  the operator finds unit 2 with no turn to end
+      00:00:17  unit 2 was extra, and stands down
+      00:00:17  unit 3 was extra, and stands down
+      00:02:00  unit 1 crashes
+      00:02:00  the operator finds unit 1 with no turn to end
+      00:02:00  SHORT: 0 cooling, 1 needed
+      00:02:10  unit 1 returns, and cools
+      00:02:10  cooling is restored, after 10s short
+      00:10:01  unit 2 starts, to relieve unit 1
+      00:10:02  HANDOVER: unit 1 rests, relieved by unit 2
+      After 11m:
+        unit 1 ran for 9m 52s, 2 starts
+        unit 2 ran for 1m 16s, 2 starts
+        unit 3 ran for 17s, 1 start
+        3,940 messages: 0 lost, 0 delayed, 0 repeated
+        1 handover
+        short of cooling 1 time, for 10s in all and 10s at most
+      """,
+  )
+}
+
+test "an order to a unit whose turn is over keeps its place in the queue" with scenarios {
+  expect_output(
+    "--units 3 --need 2 --turn 10m --for 13m --crash 3@1m+11m --end-turn 1@11m",
+    """
+      2 of 3 units must run, in turns of 10m. All are cooling at the start.
+      00:00:17  unit 3 was extra, and stands down
+      00:01:00  unit 3 crashes
+      00:11:00  the operator ends unit 1's turn
+      00:12:00  unit 3 returns, and cools
+      00:12:17  unit 3 was extra, and stands down
+      00:12:19  unit 3 starts, to relieve unit 1
+      00:12:20  HANDOVER: unit 1 rests, relieved by unit 3
+      00:12:22  unit 1 starts, to relieve unit 2
+      00:12:23  HANDOVER: unit 2 rests, relieved by unit 1
+      After 13m:
+        unit 1 ran for 12m 58s, 2 starts
+        unit 2 ran for 12m 23s, 1 start
+        unit 3 ran for 1m 15s, 3 starts
+        3,360 messages: 0 lost, 0 delayed, 0 repeated
+        2 handovers
+        never short of cooling
+      """,
+  )
+}
+
+test "an order reaches a unit that's cut off, and holds through a crash" with scenarios {
+  expect_output(
+    "--units 3 --need 1 --turn 10m --for 6m --cut 1@4m+6s --end-turn 1@4m1s --crash 1@4m3s+3s",
+    """
+      1 of 3 units must run, in turns of 10m. All are cooling at the start.
+      00:00:17  unit 2 was extra, and stands down
+      00:00:17  unit 3 was extra, and stands down
+      00:04:00  the network cuts off unit 1
+      00:04:01  the operator ends unit 1's turn
+      00:04:03  unit 1 crashes
+      00:04:03  SHORT: 0 cooling, 1 needed
+      00:04:06  the network reconnects unit 1
+      00:04:06  unit 1 returns, and cools
+      00:04:06  cooling is restored, after 3s short
+      00:04:08  unit 2 starts, to relieve unit 1
+      00:04:09  HANDOVER: unit 1 rests, relieved by unit 2
+      After 6m:
+        unit 1 ran for 4m 6s, 2 starts
+        unit 2 ran for 2m 9s, 2 starts
+        unit 3 ran for 17s, 1 start
+        2,154 messages: 18 lost, 0 delayed, 0 repeated
+        1 handover
+        short of cooling 1 time, for 3s in all and 3s at most
+      """,
+  )
+}
+
+test "a unit that's ordered off cools on while its own confirmation may still count"
+    with scenarios {
+  expect_output(
+    "--units 3 --need 1 --turn 10m --for 11m --crash 1@10m2s+5m --end-turn 2@10m5s",
+    """
+      1 of 3 units must run, in turns of 10m. All are cooling at the start.
+      00:00:17  unit 2 was extra, and stands down
+      00:00:17  unit 3 was extra, and stands down
+      00:10:01  unit 2 starts, to relieve unit 1
+      00:10:02  unit 1 crashes
+      00:10:05  the operator ends unit 2's turn
+      00:10:06  unit 3 starts, to relieve unit 2
+      00:10:07  HANDOVER: unit 2 is relieved by unit 3, but cools on: its own confirmation may still count
+      00:10:23  unit 2 was extra, and stands down
+      After 11m:
+        unit 1 ran for 10m 2s, 1 start
+        unit 2 ran for 39s, 2 starts
+        unit 3 ran for 1m 11s, 2 starts
+        3,844 messages: 0 lost, 0 delayed, 0 repeated
+        1 handover
+        never short of cooling
+      """,
+  )
+}
+
+test "a unit that's ordered off completes its least run" with scenarios {
+  expect_output(
+    "--units 3 --need 1 --turn 10m --for 10m --min-run 4m --crash 1@5m+2s --end-turn 1@6m",
+    """
+      1 of 3 units must run, in turns of 10m. All are cooling at the start.
+      00:04:00  unit 2 was extra, and stands down
+      00:04:00  unit 3 was extra, and stands down
+      00:05:00  unit 1 crashes
+      00:05:00  SHORT: 0 cooling, 1 needed
+      00:05:02  unit 1 returns, and cools
+      00:05:02  cooling is restored, after 2s short
+      00:06:00  the operator ends unit 1's turn
+      00:09:03  unit 2 starts, to relieve unit 1
+      00:09:04  HANDOVER: unit 1 rests, relieved by unit 2
+      After 10m:
+        unit 1 ran for 9m 2s, 2 starts
+        unit 2 ran for 4m 57s, 2 starts
+        unit 3 ran for 4m, 1 start
+        3,596 messages: 0 lost, 0 delayed, 0 repeated
+        1 handover
+        short of cooling 1 time, for 2s in all and 2s at most
+      """,
+  )
+}
+
 test "random crashes and cuts are reported" with scenarios {
   scenarios.run(main, autostart: false, () => {
     report = run_command("--for 30m --crash-every 3m --cut-every 3m --outage 1m").stdout
@@ -421,7 +622,7 @@ test "the seed decides the run" with scenarios {
 test "every option reaches the simulation" {
   arguments = "--units 7 --need 3 --turn 2m --timeout 9s --loss 11 --repeat 13 --delay 4s "
     + "--crash 2@5s+6s --cut 5,6@8s+10s --crash-every 17s --cut-every 19s --outage 23s --seed 29 "
-    + "--min-rest 31s --min-run 37s"
+    + "--min-rest 31s --min-run 37s --end-turn 4,1@41s"
 
   expect parse(arguments).scenario() == Scenario {
     policy: Policy { units: 7, need: 3, turn: 120, timeout: 9, min_rest: 31, min_run: 37 },
@@ -435,6 +636,7 @@ test "every option reaches the simulation" {
       cut_every: 19,
       longest: 23,
     },
+    orders: [Order { units: [3, 0], at: 41 }],
     seed: 29,
   }
 }
@@ -459,12 +661,20 @@ table Refused | arguments: Str              | message: Str {
   long_run    | "--turn 10m --min-run 601s" | "--min-run is longer than --turn"
   part_run    | "--min-run 1.5s"            | "--min-run: must be whole seconds, and not negative"
   part_rest   | "--min-rest 1.5s"           | "--min-rest: must be whole seconds, and not negative"
+  no_panel    | "--units 3 --end-turn 4@5m" | "--end-turn names a unit that isn't there"
   fraction    | "--for 1.5s"                | "--for: must be whole seconds, and not negative"
 }
 
 test "settings that make no sense are refused" with scenarios {
   refused = each(Refused.all)
   expect_refusal(refused.arguments, refused.message)
+}
+
+test "a malformed order is refused" with scenarios {
+  expect_refusal(
+    "--end-turn 1@5m+1m",
+    "--end-turn must be units and a time in whole seconds, as in 1,2@3h",
+  )
 }
 
 expect parse("--turn 10m --min-run 10m").scenario().policy.min_run == 600

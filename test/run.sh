@@ -16,6 +16,12 @@ expect_line '  never short of cooling'
 "$PROGRAM" --units 1000 --need 998 --for 20s > out
 expect_line '00:00:17  unit 1000 was extra, and stands down'
 
+# Every unit gets an order at once.
+"$PROGRAM" --units 1000 --need 998 --for 23s --end-turn "$(seq -s, 1000)@19s" > out
+[ "$(grep -c 'the operator ends' out)" = 998 ]
+expect_line '00:00:19  the operator finds unit 1000 with no turn to end'
+expect_line '00:00:21  HANDOVER: unit 1 rests, relieved by unit 999'
+
 "$PROGRAM" --units 6 --need 3 --turn 1h --for 7d --loss 50 --repeat 30 --delay 10s > out
 expect_line '  never short of cooling'
 
