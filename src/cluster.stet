@@ -131,6 +131,11 @@ pub fn Cluster.is_cooling(self, unit: Unit) -> Bool {
   @controllers[unit].is_cooling() and not @is_down[unit]
 }
 
+// A unit that's down isn't on duty, though it keeps its duty for when it returns.
+pub spec fn Cluster.is_on_duty(self, unit: Int) -> Bool {
+  0 <= unit < @policy.units and not @is_down[unit] and @controllers[unit].duty() is not none
+}
+
 pub fn Cluster.count_cooling(self) -> Int {
   claim result == range_list(0, @controllers.size).count(unit => @is_cooling(unit))
 
@@ -165,6 +170,19 @@ pub fn Cluster.restart(edit self, unit: Unit, now: Seconds) {
 // a turn to end.
 pub fn Cluster.end_turn(edit self, unit: Unit, now: Seconds) -> Bool {
   require now >= @clock
+  claim result == (old self).is_on_duty(unit)
+
+  // An order starts and stops nobody, lengthens no turn, and changes no other unit at all.
+  claim @is_down == old @is_down and every other, controller in @controllers {
+    was = old @controllers[other]
+    if other == unit and result {
+      controller.duty() == was.duty()
+        and was.turn_ends_at() is some(end)
+        and controller.turn_ends_at() == min(end, now)
+    } else {
+      controller == was
+    }
+  }
 
   @clock = now
   not @is_down[unit] and @controllers[unit].end_turn(now)

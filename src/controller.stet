@@ -84,11 +84,15 @@ pub spec fn Controller.started_for(self) -> Handover? { @promise?.request }
 
 // Whether the unit started for this request, and can't rest until after the given second.
 pub spec fn Controller.honors(self, request: Handover, until: Seconds) -> Bool {
-  request.to == @unit and @promise is some(promise) and promise.request == request and match @role {
-    :standby(_) => false
-    :extra(extra) => extra.needed_at + @policy.timeout >= until
-    :on_duty(_) => promise.until >= until
-  }
+  request.to == @unit
+    and @promise is some(promise)
+    and promise.request == request
+    and promise.until >= until
+    and match @role {
+      :standby(_) => false
+      :extra(extra) => extra.needed_at + @policy.timeout >= until
+      :on_duty(_) => true
+    }
 }
 
 // Whether the unit has a duty, or has had a reason to run in this very second.
@@ -199,7 +203,7 @@ pub fn Controller.duty(self) -> Duty? {
   if @role is :on_duty(turn) { turn.duty } else { none }
 }
 
-spec fn Controller.turn_ends_at(self) -> Seconds? {
+pub spec fn Controller.turn_ends_at(self) -> Seconds? {
   if @role is :on_duty(turn) { turn.ends_at } else { none }
 }
 

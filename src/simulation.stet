@@ -73,6 +73,22 @@ pub fn Simulation.step(edit self) -> List<Event> {
   // Every start that's returned is counted, and as early if it's marked.
   claim every unit, meter in @meters { counts(old @meters[unit], meter, unit, result) }
 
+  // Each unit that's named for this second has one order reported, and no other unit has any. It's
+  // said to have had a turn if it began the second with a duty, and isn't down in it.
+  claim every unit in 0..@cluster.policy.units {
+    count_orders(result, unit) == Int(old @schedule.names(unit, old @now))
+  }
+
+  claim every event in result {
+    if event is :ordered(unit, had_turn) {
+      unit < @cluster.policy.units
+        and had_turn
+          == (old @cluster.controllers[unit].duty() is not none and not @cluster.is_down[unit])
+    }
+  }
+
+  claim @now == old @now + 1 and identical(@schedule, old @schedule)
+
   min_rest = @cluster.policy.min_rest
   var events = @apply_outages()
   if @schedule.has_any(@now) { events.append(@give_orders()) }
@@ -103,6 +119,10 @@ spec fn is_handover(event: Event) -> Bool {
   event is :changed(_, change, _) and change.replacement() is not none
 }
 
+spec fn count_orders(events: [Event], unit: Int) -> Int {
+  events.count(event => event is :ordered(who, _) and who == unit)
+}
+
 spec fn counts(before: Meter, after: Meter, unit: Int, events: [Event]) -> Bool {
   after.starts == before.starts + events.count(event => is_start_of(event, unit))
     and after.early_starts == before.early_starts + events.count(event => is_early_for(event, unit))
@@ -123,6 +143,10 @@ spec fn is_early_for(event: Event, unit: Int) -> Bool {
 fn Simulation.apply_outages(edit self) -> List<Event> {
   claim every unit, meter in @meters { counts(old @meters[unit], meter, unit, result) }
   claim result.count(event => is_handover(event)) == 0
+  claim every event in result { event is not :ordered(_, _) }
+  claim every unit, controller in @cluster.controllers {
+    controller.duty() == old @cluster.controllers[unit].duty()
+  }
 
   var events = List<Event>()
   turnover = @outages.advance(@now)
@@ -152,8 +176,31 @@ fn Simulation.apply_outages(edit self) -> List<Event> {
 }
 
 fn Simulation.give_orders(edit self) -> List<Event> {
+  claim every unit in 0..@cluster.policy.units {
+    count_orders(result, unit) == Int(@schedule.names(unit, @now))
+  }
+
+  claim every event in result {
+    event is :ordered(unit, had_turn)
+      and unit < @cluster.policy.units
+      and had_turn == (old @cluster).is_on_duty(unit)
+  }
+
+  // Just the turns of the units that are named end, and none is lengthened.
+  claim every unit, controller in @cluster.controllers {
+    end = old @cluster.controllers[unit].turn_ends_at()
+    is_ended = @schedule.names(unit, @now) and (old @cluster).is_on_duty(unit)
+    controller.turn_ends_at() == if is_ended and end is some(at) { min(at, @now) } else { end }
+  }
+
   var events = List<Event>()
   for unit in 0..@cluster.policy.units {
+    invariant every other, controller in @cluster.controllers {
+      end = old @cluster.controllers[other].turn_ends_at()
+      is_ended = other < unit and @schedule.names(other, @now) and (old @cluster).is_on_duty(other)
+      controller.turn_ends_at() == if is_ended and end is some(at) { min(at, @now) } else { end }
+    }
+
     if not @schedule.names(unit, @now) { continue }
 
     had_turn = @cluster.end_turn(unit, @now)
