@@ -365,8 +365,8 @@ pub fn Controller.receive(edit self, message: Message, now: Seconds) -> Change? 
   if not @peers.hear(message, now) { return none }
 
   // The promise still holds for this second, so the order of its messages makes no difference.
-  if edit @promise is some(promise) and message.closes(promise.request) {
-    promise.until = min(promise.until, now)
+  if edit @promise is some(promise) and now < promise.until and message.closes(promise.request) {
+    promise.until = now
   }
 
   :on_duty(theirs) = message.status else return none

@@ -33,7 +33,7 @@ pub fn Schedule.new(orders: [Order]) -> Schedule {
   Schedule { due }
 }
 
-pub fn Schedule.has_any(self, now: Seconds) -> Bool { @due.has(now) }
+pub fn Schedule.has_any(self, now: Seconds) -> Bool { not @due.is_empty() and @due.has(now) }
 
 pub fn Schedule.names(self, unit: Unit, now: Seconds) -> Bool {
   @due.get(now) is some(units) and units.has(unit)
