@@ -51,6 +51,15 @@ starts at once. If it wasn't rested, its line is marked, and the summary counts 
     ...
       unit 1 ran for 1h 10m 15s, 2 starts, 1 early
 
+To force a changeover, `--end-turn 2@3h` or `--end-turn 1,2@3h` ends those units' turns at that
+second. It can be repeated. Each unit is then relieved as usual, so `--min-rest` and `--min-run`
+still apply. One that's on standby, extra or down has no turn to end:
+
+    00:05:00  the operator ends unit 2's turn
+    00:05:00  the operator finds unit 4 with no turn to end
+    00:05:01  unit 3 starts, to relieve unit 2
+    00:05:02  HANDOVER: unit 2 rests, relieved by unit 3
+
 Time and memory grow with the square of `--units`, which may be up to 1000. A year of 4 units takes
 about 13 seconds, and five minutes of 1,000 units take about 30 seconds and 250 MB.
 
@@ -63,6 +72,9 @@ about 13 seconds, and five minutes of 1,000 units take about 30 seconds and 250 
 - **Handover.** Once its turn and its least run are over, a unit waits for the least worn standby to
   say that it's rested, and asks it. Unless another unit has waited longer, that one starts, takes a
   newer duty and confirms that one request. Only then does the first unit rest.
+- **Promises.** A replacement *promises* to cool for a timeout, or until it hears that the request
+  is closed, since the old unit may rest on its confirmation until then. If an order gets it
+  relieved sooner, the handover's line says so, and it cools on as an extra.
 - **Silence.** A standby unit starts as an *extra* if all its peers are silent, or if a running unit
   is and it's next in line: after extras come rested standbys and then the others, less worn first.
   An extra takes over a slot that stays silent, or stands down once it has had its least run and
@@ -73,7 +85,7 @@ the simulator. NOTES.md has the decisions that the spec left open.
 
 ## What's proved
 **Of the whole cluster,** at any size, however messages are lost, delayed or repeated, and whenever
-controllers crash:
+controllers crash or the operator ends a turn:
 - The room is never short by more units than have a controller down. So with no controller down,
   it's never short.
 - In every handover, the replacement really is running, unless it has crashed.
@@ -89,6 +101,11 @@ controllers crash:
 - Every start is counted, and so is every one that's marked as early. A unit's meter marks a start
   exactly when its time off is under `--min-rest`. That the simulator gives the meter the right
   times, and passes on its mark, is only tested.
+- In each second, a unit that's named for it has one order reported, and no other unit has any. The
+  order is reported to end a turn exactly if the unit has a duty and isn't down. Reading the option
+  and printing the line are only tested.
+- An order moves the end of its unit's turn to that second, unless that would lengthen it, and
+  changes nothing in any other unit. If there's no turn to end, it changes no unit at all.
 
 **Of each controller,** whatever it's sent:
 - It rests on a message only if that's from the replacement that it asked, says that it's running,
@@ -96,7 +113,8 @@ controllers crash:
 - Otherwise it rests only if it has no duty, has had its least run, hasn't been needed for a
   timeout, and each slot has a peer in contact that last said it's on duty there. Then it does rest.
 - It reports a handover exactly when its job passes on a confirmation in time, even if it has to
-  cool on for a silent unit.
+  cool on for a silent unit or for its promise. If neither holds it, it rests.
+- Its promise lasts a timeout from its start, unless it has fresh word that the request is closed.
 - A repeated, overtaken or late message doesn't count as contact, and doesn't change what it does.
   A restart forgets what was heard, so after one, a repeat counts unless it's also late.
 - It asks for relief once its turn and its least run are over, and not before. It asks only the peer
@@ -112,7 +130,7 @@ controllers crash:
 - It counts each second that it cools, and its messages give its true status, rest, hours and wait.
   During its least run, they give no wait.
 - It times its rest from when it stops, and its least run from its latest start or restart.
-- It cools after a restart, and keeps its hours, its duty and the end of its turn.
+- It cools after a restart, and keeps its hours, its duty, the end of its turn and its promise.
 
 **Where the proofs stop.** What a peer in contact last said may be a timeout old. The cluster's
 proofs take one clock for all controllers, as the simulator has. Clocks that disagree are only
@@ -122,8 +140,8 @@ tested. No proof rules out a panic, such as on overflow.
 and that a controller sends nothing while it's down, or to itself.
 
 ## What's only tested
-An auditor puts clusters through random crashes, one-way cuts, losses, delays and repeats. It keeps
-its own record of hours, turns and who can reach whom, and checks what the units really do:
+An auditor puts clusters through random crashes, one-way cuts, losses, delays, repeats and orders. It
+keeps its own record of hours, turns and who can reach whom, and checks what the units really do:
 - No unit rests in a room that's short, except within two timeouts of a crash. That's no guarantee:
   a test in src/cluster.tests picks just the wrong messages to lose, and it takes two and a half.
 - Every request for relief goes out on time, to the reachable standby that really had the fewest
@@ -133,4 +151,6 @@ its own record of hours, turns and who can reach whom, and checks what the units
 Other tests cover that the printed report has every handover, shortage and early start, what it
 says of cuts, that each message arrives when the simulated network says, the rates of faults, the
 options, the shorter first turns, even wear, that a unit which waits for relief gets it, that just
-the first in line cover for a crash on a perfect network, and which of two duties is the newer.
+the first in line cover for a crash on a perfect network, and which of two duties is the newer. For
+orders, they cover when in a second each takes effect, that on a perfect network the handover takes
+two seconds even in a turn that has just begun, and that no promise holds a unit without one.
