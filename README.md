@@ -140,8 +140,8 @@ tested. No proof rules out a panic, such as on overflow.
 and that a controller sends nothing while it's down, or to itself.
 
 ## What's only tested
-An auditor puts clusters through random crashes, one-way cuts, losses, delays, repeats and orders. It
-keeps its own record of hours, turns and who can reach whom, and checks what the units really do:
+An auditor puts clusters through random crashes, one-way cuts, losses, delays, repeats and orders.
+It keeps its own record of hours, turns and who can reach whom, and checks what the units really do:
 - No unit rests in a room that's short, except within two timeouts of a crash. That's no guarantee:
   a test in src/cluster.tests picks just the wrong messages to lose, and it takes two and a half.
 - Every request for relief goes out on time, to the reachable standby that really had the fewest
@@ -151,6 +151,8 @@ keeps its own record of hours, turns and who can reach whom, and checks what the
 Other tests cover that the printed report has every handover, shortage and early start, what it
 says of cuts, that each message arrives when the simulated network says, the rates of faults, the
 options, the shorter first turns, even wear, that a unit which waits for relief gets it, that just
-the first in line cover for a crash on a perfect network, and which of two duties is the newer. For
-orders, they cover when in a second each takes effect, that on a perfect network the handover takes
-two seconds even in a turn that has just begun, and that no promise holds a unit without one.
+the first in line cover for a crash on a perfect network, and which of two duties is the newer.
+
+For orders, tests cover when in a second each takes effect, that on a perfect network the handover
+takes two seconds even in a turn that has just begun, and that a unit never cools on for its promise
+in a run without orders.

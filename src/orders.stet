@@ -33,6 +33,7 @@ pub fn Schedule.new(orders: [Order]) -> Schedule {
   Schedule { due }
 }
 
+// This is asked every second, so a run without orders skips the lookup.
 pub fn Schedule.has_any(self, now: Seconds) -> Bool { not @due.is_empty() and @due.has(now) }
 
 pub fn Schedule.names(self, unit: Unit, now: Seconds) -> Bool {
