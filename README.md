@@ -94,10 +94,10 @@ controllers crash or the operator ends a turn:
 - No unit starts to relieve another before it's rested, and none goes to rest before its least run
   is complete.
 - A unit with no peer in contact is cooling, rested or not, unless its controller is down.
-- Once no running unit has sent a message from some slots for a timeout, a standby unit stays at
-  rest only if, for each such slot, a peer in contact is ahead of it in line by its last word. A
-  controller gets a timeout after a restart to notice. That those peers do cover is only tested.
-- The total time short counts every second that the room is short, and no other.
+- A slot is *silent* once no unit on duty there has sent a message for a timeout. A standby unit
+  then starts, unless it knows of a peer that's ahead of it in line for each silent slot, or it
+  restarted within the last timeout. That those peers do cover is only tested.
+- The summary's total time short counts every second that the room is short, and no other.
 - Every start is counted, and so is every one that's marked as early. A unit's meter marks a start
   exactly when its time off is under `--min-rest`. That the simulator gives the meter the right
   times, and passes on its mark, is only tested.
@@ -105,7 +105,8 @@ controllers crash or the operator ends a turn:
   order is reported to end a turn exactly if the unit has a duty and isn't down. Reading the option
   and printing the line are only tested.
 - An order moves the end of its unit's turn to that second, unless that would lengthen it, and
-  changes nothing in any other unit. If there's no turn to end, it changes no unit at all.
+  changes nothing in any other unit. If there's no turn to end, it changes no unit at all. That the
+  unit then gets to rest isn't proved.
 
 **Of each controller,** whatever it's sent:
 - It rests on a message only if that's from the replacement that it asked, says that it's running,
@@ -113,28 +114,39 @@ controllers crash or the operator ends a turn:
 - Otherwise it rests only if it has no duty, has had its least run, hasn't been needed for a
   timeout, and each slot has a peer in contact that last said it's on duty there. Then it does rest.
 - It reports a handover exactly when its job passes on a confirmation in time, even if it has to
-  cool on for a silent unit or for its promise. If neither holds it, it rests.
+  cool on for a silent unit or for its promise. Otherwise it rests at the handover.
 - Its promise lasts a timeout from its start, unless it has fresh word that the request is closed.
 - A repeated, overtaken or late message doesn't count as contact, and doesn't change what it does.
   A restart forgets what was heard, so after one, a repeat counts unless it's also late.
-- It asks for relief once its turn and its least run are over, and not before. It asks only the peer
-  that reported the fewest running hours, of those in contact that last said they were on standby,
-  and does so as soon as that peer says it's rested. It drops a request once that has expired, or
-  its unit is no longer in contact, on standby and rested.
-- Once rested, it accepts a fresh request, for a full turn, unless a peer in contact last said that
-  it has waited longer, and hasn't been heard to be replaced. It accepts none while it runs.
-- On standby, it starts if more slots are silent than there are peers ahead of it in line, and it
-  never goes to rest while a slot is silent. The first extra takes over a slot that stays silent,
-  with a duty that's newer than any it has heard of there since it last restarted.
+- It asks for relief only once its turn and its least run are over. It chooses the standby in
+  contact that reported the fewest running hours, and asks as soon as that one says it's rested.
+- It keeps a request open for a timeout at most, and only while the unit that it asked is in
+  contact, on standby and rested.
+- Once rested, it accepts a fresh request, for a full turn, unless a peer in contact last reported a
+  longer wait. It ignores that peer's wait if it has heard of a later takeover or handover in the
+  peer's slot. It accepts no request while it runs.
+- On standby, it starts if more slots are silent than there are peers ahead of it in line. It never
+  goes to rest while it finds a slot silent.
+- The lowest numbered extra takes over a slot that stays silent, once it has had a peer in contact
+  for a timeout. Its duty is newer than any that it has heard of there since it last restarted.
 - It gives up its duty exactly when it has fresh word of a newer one in the same slot.
 - It counts each second that it cools, and its messages give its true status, rest, hours and wait.
   During its least run, they give no wait.
 - It times its rest from when it stops, and its least run from its latest start or restart.
 - It cools after a restart, and keeps its hours, its duty, the end of its turn and its promise.
 
-**Where the proofs stop.** What a peer in contact last said may be a timeout old. The cluster's
-proofs take one clock for all controllers, as the simulator has. Clocks that disagree are only
-tested. No proof rules out a panic, such as on overflow.
+**Where the proofs stop.**
+- Nothing limits how long the room is short while a controller is down. One that keeps coming back
+  within a timeout may never count as silent, and then nobody covers for it.
+- It isn't proved that a unit whose turn is over gets to rest, that the longest wait goes first, or
+  that wear is even. REVIEWS.md has runs in which each of those fails.
+- What a peer in contact last said may be a timeout old, so a unit may rest on the word of one that
+  has since crashed.
+- That the simulator delivers each message on time, and counts hours only while a controller is up,
+  is only tested.
+- The cluster's proofs take one clock for all controllers, as the simulator has. Clocks that
+  disagree are only tested.
+- No proof rules out a panic, such as on overflow.
 
 **Checked as it runs:** that the settings make sense, that the cluster's time never runs backward,
 and that a controller sends nothing while it's down, or to itself.
@@ -151,7 +163,8 @@ It keeps its own record of hours, turns and who can reach whom, and checks what 
 Other tests cover that the printed report has every handover, shortage and early start, what it
 says of cuts, that each message arrives when the simulated network says, the rates of faults, the
 options, the shorter first turns, even wear, that a unit which waits for relief gets it, that just
-the first in line cover for a crash on a perfect network, and which of two duties is the newer.
+the first in line cover for a crash on a perfect network, and which of two duties is the newer. They
+miss the bugs in REVIEWS.md.
 
 For orders, tests cover when in a second each takes effect, that on a perfect network the handover
 takes two seconds even in a turn that has just begun, and that a unit never cools on for its promise
