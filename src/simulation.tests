@@ -230,3 +230,53 @@ test "just those that are first in line cover for a crash, and at once" {
     expect standbys.filter(unit => run.cluster.is_cooling(unit)) == line[..need].sorted()
   }
 }
+
+fn crash(unit: Unit, from: Seconds, length: Seconds) -> Outage {
+  Outage { kind: :crash, span: Span { units: [unit], from, length } }
+}
+
+// One unit keeps returning within ten timeouts. In a twin of the run, it stays down from its second
+// crash on. Its peers have to do just the same in both.
+test "a unit that keeps crashing cools when it's up, and is covered for like one that's down" (
+  seed: u32,
+  min_rest: Limit,
+  min_run: Limit,
+  has_faults: Bool,
+) {
+  var rng = random.new(seed)
+  timeout = rng.between(3, 8)
+  policy = Policy { units: 4, need: rng.between(1, 3), turn: 30, timeout, min_rest, min_run }
+  faults = if has_faults { Faults { loss: 15, repeat: 20, delay: 1 } } else { Faults {} }
+  shaky = Unit(rng.below(4))
+
+  var crashes = List<Outage>(), returns_at = rng.below(60)
+  longest_gap = rng.between(2, 10 * timeout)
+  while returns_at < 300 {
+    gap = rng.between(2, longest_gap)
+    length = rng.between(1, gap - 1)
+    returns_at += gap
+    crashes.push(crash(shaky, returns_at - length, length))
+  }
+
+  scenario = Scenario { policy, faults, orders: random_orders(seed), seed }
+  second_crash = crashes[1].span.from
+  stays_down = Plan { outages: [crashes[0], crash(shaky, second_crash, 300)] }
+  var run = Simulation(Scenario { ..scenario, plan: Plan { outages: crashes } })
+  var twin = Simulation(Scenario { ..scenario, plan: stays_down })
+  for now in 0..300 {
+    _ = run.step()
+    _ = twin.step()
+    if now >= second_crash {
+      expect run.cluster.is_cooling(shaky) or run.cluster.is_down[shaky]
+    }
+
+    for unit, controller in run.cluster.controllers {
+      if unit == shaky { continue }
+
+      expect controller.is_cooling() == twin.cluster.is_cooling(unit)
+      expect controller.duty() == twin.cluster.controllers[unit].duty()
+    }
+  }
+
+  expect run.network.counts == twin.network.counts
+}
