@@ -1,13 +1,7 @@
 # Notes
 
 ## Open questions about the spec
-- **May an order stop a unit that has only just relieved another?** Its confirmation may still be on
-  the way, so the other could rest on the word of a unit that has stopped, or has started again for
-  a third. Rules 2 to 4 come first. The turn ends and the job passes as ordered, but the unit cools
-  on as an extra if it started within the last timeout and hadn't heard, before that second, that
-  the other's request is closed. That's reported as a handover. With no faults it never happens.
-- **Does an order cut a least run short?** The ticket doesn't name `--min-run`, so rule 8 comes
-  first. The turn ends at once, and the unit asks for relief when its least run is complete.
+None.
 
 ## Rules that must always hold
 1. Whatever the network does, the room is never short by more units than have a controller down.
@@ -28,6 +22,8 @@
 11. Every order within the run is reported once, and truly.
 12. An order never lengthens a turn, or moves the end of another unit's turn.
 13. Without `--end-turn`, no turn is cut short, and none of the rules on orders changes a run.
+14. An unsteady unit cools whenever its controller is up, and is covered for like one that's down,
+    whatever `--min-rest` and `--min-run` are.
 
 ## Other rules that a user would notice
 - A unit stops while its controller is down, and its turn doesn't pause.
@@ -63,12 +59,18 @@
   or has restarted since.
 - A replacement may crash with its confirmation on the way. Nobody can tell, so the old unit rests,
   and the room is short until the silence is noticed.
-- Running hours, the duty, the end of its turn and how long its confirmation may count survive a
-  crash, and the clock keeps going. What was heard doesn't, so a restarted controller takes a
-  timeout to notice a silent unit.
+- Running hours, the duty, the end of its turn, how long its confirmation may count and the time of
+  the last return survive a crash, and the clock keeps going. What was heard doesn't, so a restarted
+  controller takes a timeout to notice a silent unit.
+- An unsteady unit still listens, but loses contact since nobody hears it. So it usually learns that
+  another has its job only once it's steady, and until then an order finds it with a turn to end.
 - An order ends the turn of a unit that's on duty, even if it's cut off, and its wait counts from
   that second. A turn that's already over keeps its end. The unit is then relieved like any other,
   so it waits its turn in the queue, and for the least worn standby to be rested.
+- An order doesn't cut a least run short. The turn ends at once, and the unit asks for relief when
+  its least run is complete.
+- A replacement that's ordered off passes its job on, but cools on as an extra if it started within
+  the last timeout and hadn't heard, before that second, that the old unit's request is closed.
 - An order to a unit that's on standby, extra or down changes nothing, and isn't kept for later.
 - Orders take effect after that second's cuts, crashes and returns, and before its messages arrive,
   lowest number first. A unit named twice for one second gets one order. An order at or after the

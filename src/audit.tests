@@ -35,6 +35,8 @@ type Record {
   started_at: Seconds = 0,
   cooling_since: Seconds = 0,
   rested_at: Seconds = 0,
+  returned_at: Seconds? = none,
+  steady_at: Seconds = 0,
   arrivals: Set<Seconds> = Set(),
   run_time: Seconds = 0,
   turn_ends_at: Seconds = 0,
@@ -61,7 +63,7 @@ type Audit {
   cut_links: Set<(Int, Int)> = Set(),
   rng: random.Rng,
   now: Seconds = 0,
-  crashed_at: Seconds? = none,
+  crashed_at: Seconds? = none,  // when a steady unit last crashed
 }
 
 fn Audit.new(trouble: Trouble) -> Audit {
@@ -93,7 +95,7 @@ fn Audit.make_trouble(edit self, trouble: Trouble) {
     if @rng.below(5) == 0 { @restart(unit) }
   } else if trouble.has_crashes and @rng.below(30) == 0 {
     @cluster.crash(unit)
-    @crashed_at = @now
+    if @is_steady(unit) { @crashed_at = @now }
   }
 
   if not trouble.has_cuts { return }
@@ -123,7 +125,16 @@ fn Audit.restart(edit self, unit: Unit) {
   @records[unit].cooling_since = @now
   @records[unit].latest.clear()
   @records[unit].in_time.clear()
+
+  ten_timeouts = 10 * @cluster.policy.timeout
+  if @records[unit].returned_at is some(last) and @now - last <= ten_timeouts {
+    @records[unit].steady_at = @now + ten_timeouts
+  }
+
+  @records[unit].returned_at = @now
 }
+
+fn Audit.is_steady(self, unit: Unit) -> Bool { @now >= @records[unit].steady_at }
 
 // Runs one second, checks every rule and returns what changed.
 fn Audit.step(edit self, loss: Int, delay: Seconds) -> List<(Unit, Change)> {
@@ -139,8 +150,9 @@ fn Audit.step(edit self, loss: Int, delay: Seconds) -> List<(Unit, Change)> {
   }
 
   for from in 0..units {
+    if not @cluster.can_send(from, @now) { continue }
     for to in 0..units {
-      if from == to or @cluster.is_down[from] or @cut_links.has((from, to)) { continue }
+      if from == to or @cut_links.has((from, to)) { continue }
       if @rng.below(100) >= loss { @send(from, to, delay) }
 
       // A repeat may turn up whole turns later.
@@ -192,14 +204,14 @@ fn Audit.reachable(self, unit: Unit) -> List<Dispatch> {
   @records[unit].in_time.values().filter(dispatch => @is_in_time(dispatch))
 }
 
-// Once its turn and its least run are over, a unit keeps to a request that could be accepted, or
-// else asks the least worn standby in reach, if that one is rested.
+// Once its turn and its least run are over, a steady unit keeps to a request that could be
+// accepted, or else asks the least worn standby in reach, if that one is rested.
 fn Audit.check_request(edit self, unit: Unit) {
   request = @cluster.controllers[unit].requests()
   earlier = replace(edit @records[unit].request, request)
   standbys = @reachable(unit).filter(peer => peer.was_resting)
   is_over = @cluster.controllers[unit].duty() is not none and @now >= @records[unit].turn_ends_at
-  if not is_over or not @has_had_least_run(unit) or standbys.is_empty() {
+  if not is_over or not @has_had_least_run(unit) or not @is_steady(unit) or standbys.is_empty() {
     expect request is none
   } else if request is some(open) and open == earlier {
     expect standbys.any(peer => peer.from == open.to and peer.was_rested)
@@ -264,13 +276,14 @@ fn Audit.check_room(self) {
   for unit, record in @records {
     if not @is_resting(unit) { continue }
 
-    // A unit that rests has had a message within the timeout.
+    // A unit that rests is steady, and has had a message within the timeout.
+    expect @is_steady(unit)
     expect List.filled_by(policy.timeout, ago => @now - ago).any(at => record.arrivals.has(at))
     expect not @reachable(unit).is_empty()
 
-    // Nobody rests in a room that's short, except for two timeouts after a crash. It takes the
-    // second when a replacement crashes with its confirmation on the way. It can take longer, as a
-    // test in cluster.tests shows, but random trouble has never come to that.
+    // Nobody rests in a room that's short, except for two timeouts after a steady unit crashes. It
+    // takes the second when a replacement crashes with its confirmation on the way. It can take
+    // longer, as a test in cluster.tests shows, but random trouble has never come to that.
     if @cluster.count_cooling() < policy.need {
       expect @crashed_at is some(at) and @now - at <= 2 * policy.timeout
     }
@@ -298,6 +311,10 @@ test "when trouble ends, extras stand down and turns go to the least worn" (trou
   audit.cut_links.clear()
   for unit in 0..policy.units {
     if audit.cluster.is_down[unit] { audit.restart(unit) }
+  }
+
+  while audit.records.any(record => audit.now < record.steady_at) {
+    _ = audit.step(loss: 0, delay: 0)
   }
 
   for _ in 0..(5 * policy.timeout + policy.min_run + 10) { _ = audit.step(loss: 0, delay: 0) }

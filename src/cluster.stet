@@ -24,6 +24,11 @@ pub type Cluster {
 
   claim every unit, controller in @controllers { is_member(controller, unit, @policy, @clock) }
 
+  // An unsteady unit cools whenever its controller is up.
+  claim every controller in @controllers {
+    controller.is_cooling() or not controller.is_unsteady(@clock)
+  }
+
   // Every confirmation that could still count is true, wherever it is in the network.
   claim every controller in @controllers {
     is_kept(controller.confirms(), controller, @controllers, @clock)
@@ -188,9 +193,13 @@ pub fn Cluster.end_turn(edit self, unit: Unit, now: Seconds) -> Bool {
   not @is_down[unit] and @controllers[unit].end_turn(now)
 }
 
+pub fn Cluster.can_send(self, unit: Unit, now: Seconds) -> Bool {
+  not @is_down[unit] and not @controllers[unit].is_unsteady(now)
+}
+
 // Sends one copy of what a controller has to tell a peer.
 pub fn Cluster.send(edit self, from: Unit, to: Unit, now: Seconds, arrives_at: Seconds) {
-  require not @is_down[from] and from != to and now == @clock
+  require @can_send(from, now) and from != to and now == @clock
 
   message = @controllers[from].message_to(to, now)
   prove if message.status is :on_duty(duty) { holds(@controllers[from], duty) }

@@ -1,5 +1,6 @@
 // The rules that each controller follows. They use no ports: the caller passes in the time and the
-// messages that arrive, calls `tick` once a second, and then sends `message_to` to each peer.
+// messages that arrive, calls `tick` once a second, and then sends `message_to` to each peer,
+// unless the unit is unsteady.
 import ./peers { Peers }
 import ./protocol { Duty, Handover, Message, Policy, Seconds, Status, Unit, is_past }
 
@@ -66,6 +67,9 @@ pub type Controller {
 
   // For the request that it last started for, even if it has since crashed or lost that duty.
   promise: Promise? = none,
+
+  returned_at: Seconds? = none,  // when it last came back from a crash
+  steady_at: Seconds? = none,    // when its latest time of being unsteady ends
 }
   claim @unit < @policy.units and @peers.fits(@policy)
   claim if @role is :on_duty(turn) { turn.duty.holder == @unit }
@@ -73,6 +77,7 @@ pub type Controller {
     request.from == @unit
       and request.asked_at >= turn.ends_at
       and @has_had_least_run(request.asked_at)
+      and not @is_unsteady(request.asked_at)
   }
 
   // A unit has to rest before it can start for another request.
@@ -127,6 +132,7 @@ pub spec fn keeps_promises(
 pub fn Controller.new(unit: Unit, policy: Policy, now: Seconds) -> Controller {
   require unit < policy.units
   claim result.is_needed(now) and result.run_time == 0 and result.started_at == now
+  claim result.returned_at is none and not result.is_unsteady(now)
 
   role: Role = if unit < policy.need {
     ends_at = now + policy.turn - policy.turn / policy.need * (policy.need - 1 - unit)
@@ -140,8 +146,9 @@ pub fn Controller.new(unit: Unit, policy: Policy, now: Seconds) -> Controller {
 
 fn extra_from(now: Seconds) -> Role { :extra(Extra { needed_at: now, alone_at: now }) }
 
-// Starts again after a crash. Only the running time, the duty, the end of its turn and its promise
-// survive one, so a real controller has to save a new duty before it sends another message.
+// Starts again after a crash. Only the running time, the duty, the end of its turn, its promise and
+// the time of its last return survive one, so a real controller has to save a new duty before it
+// sends another message.
 pub fn Controller.restart(edit self, now: Seconds) {
   claim @is_cooling() and @is_needed(now) and @duty() == (old self).duty()
   claim @turn_ends_at() == (old self).turn_ends_at() and @run_time == old @run_time
@@ -152,6 +159,17 @@ pub fn Controller.restart(edit self, now: Seconds) {
   claim @peers == Peers(@policy, now)
   claim keeps_promises(old self, self, now, heard: none)
 
+  // A return within ten timeouts of the last makes the unit unsteady for ten, and no other does.
+  spec ten_timeouts = 10 * (old @policy).timeout
+  spec keeps_crashing = (old @returned_at) is some(last) and now - last <= ten_timeouts
+  claim @returned_at == now
+  claim every time: Seconds {
+    @is_unsteady(time) == (keeps_crashing and time < now + ten_timeouts)
+  }
+
+  is_repeat = @returned_at is some(last) and now - last <= @policy.unsteady_time()
+  @steady_at = if is_repeat { now + @policy.unsteady_time() } else { none }
+  @returned_at = now
   @started_at = now
   @peers = Peers(@policy, now)
   @role = match @role {
@@ -179,6 +197,10 @@ pub fn Controller.end_turn(edit self, now: Seconds) -> Bool {
 
 pub fn Controller.is_cooling(self) -> Bool { @role is not :standby(_) }
 
+// A unit that keeps crashing might never be silent for a timeout, so nobody would cover for it.
+// While it's unsteady, it cools and listens, but sends nothing.
+pub fn Controller.is_unsteady(self, now: Seconds) -> Bool { @steady_at is some(at) and now < at }
+
 // Whether the unit is on standby, and has been off for long enough to relieve another.
 pub spec fn Controller.is_rested(self, now: Seconds) -> Bool {
   @role is :standby(since) and now - since >= @policy.min_rest
@@ -192,11 +214,13 @@ pub spec fn Controller.has_had_least_run(self, now: Seconds) -> Bool {
   now >= @started_at + @policy.min_run
 }
 
-fn Controller.is_in_least_run(self, now: Seconds) -> Bool { now - @started_at < @policy.min_run }
+fn Controller.must_cool_on(self, now: Seconds) -> Bool {
+  now - @started_at < @policy.min_run or @is_unsteady(now)
+}
 
-// A unit in its least run isn't waiting for relief, even if its turn is over.
+// A unit that must cool on isn't waiting for relief, even if its turn is over.
 fn Controller.is_waiting(self, turn: Turn, now: Seconds) -> Bool {
-  now >= turn.ends_at and not @is_in_least_run(now)
+  now >= turn.ends_at and not @must_cool_on(now)
 }
 
 pub fn Controller.duty(self) -> Duty? {
@@ -216,6 +240,8 @@ pub fn Controller.confirms(self) -> Handover? {
 }
 
 pub fn Controller.message_to(self, to: Unit, now: Seconds) -> Message {
+  require not @is_unsteady(now)
+
   // Only a running unit confirms.
   claim result.confirms == @confirms() and (result.confirms is none or @is_cooling())
 
@@ -291,6 +317,7 @@ pub fn Controller.receive(edit self, message: Message, now: Seconds) -> Change? 
   claim @peers == (old @peers).after_hearing(message, now)
   claim is_fresh or @role == old @role
   claim @run_time == old @run_time
+  claim @returned_at == old @returned_at and @steady_at == old @steady_at
 
   // A promise is for a timeout. It's cut short only on fresh word that its request is closed.
   claim if result is :relieving(_) {
@@ -434,14 +461,15 @@ pub fn Controller.tick(edit self, now: Seconds) -> Change? {
     @is_cooling() == (@peers.is_alone(now) or ahead < vacancies)
   }
 
-  // An extra stands down as soon as it has had its least run, hasn't been needed for a timeout, and
-  // has word from every slot. It's needed whenever it's alone or a slot is vacant.
+  // A steady extra stands down as soon as it has had its least run, hasn't been needed for a
+  // timeout, and has word from every slot. It's needed whenever it's alone or a slot is vacant.
   claim if (old @role) is :extra(extra) {
     if vacancies > 0 or @peers.is_alone(now) {
       @is_needed(now)
     } else {
       (not @is_cooling())
         == (@has_had_least_run(now)
+          and not @is_unsteady(now)
           and now - extra.needed_at > @policy.timeout
           and @peers.fill_every_slot(@policy.need, now))
     }
@@ -496,6 +524,7 @@ pub fn Controller.tick(edit self, now: Seconds) -> Change? {
   // Each second of cooling counts toward the unit's hours, and no other.
   claim @run_time == old @run_time + Int(@is_cooling())
   claim @peers == old @peers
+  claim @returned_at == old @returned_at and @steady_at == old @steady_at
 
   // A new request goes out only once the turn and the least run are over, and to the least worn
   // reachable standby.
@@ -513,14 +542,16 @@ pub fn Controller.tick(edit self, now: Seconds) -> Change? {
   claim if @requests() is some(request)
       and @turn_ends_at() is some(end)
       and now >= end
-      and @has_had_least_run(now) {
+      and @has_had_least_run(now)
+      and not @is_unsteady(now) {
     now - request.asked_at <= @policy.timeout and @peers.says_rested(request.to, now)
   }
 
-  // Nor does a unit run on without asking, if the least worn standby has said that it's rested.
+  // Nor does a steady unit run on without asking, if the least worn standby says that it's rested.
   claim if (old @role) is :on_duty(turn)
       and now >= turn.ends_at
       and @has_had_least_run(now)
+      and not @is_unsteady(now)
       and @peers.least_worn_standby(now) is some(chosen) {
     @requests() is not none or not @peers.says_rested(chosen, now)
   }
@@ -578,7 +609,7 @@ fn Controller.tick_as_extra(edit self, extra: Extra, now: Seconds) -> Change? {
     return none
   }
 
-  if now - extra.needed_at <= @policy.timeout or @is_in_least_run(now) { return none }
+  if now - extra.needed_at <= @policy.timeout or @must_cool_on(now) { return none }
   if not @peers.fill_every_slot(@policy.need, now) { return none }
 
   @role = :standby(since: now)

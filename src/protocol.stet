@@ -24,6 +24,9 @@ pub data Policy {
     and min_rest >= 0
     and 0 <= min_run <= turn
 
+// Two returns from a crash that are at most this far apart make a unit unsteady, for as long again.
+pub fn Policy.unsteady_time(self) -> Seconds { 10 * @timeout }
+
 // The room has one slot for each unit that must run. A duty is a unit's hold on one of them. Lost
 // messages can leave two units in the same slot, and then the term says which is the newer.
 pub data Duty { slot: Size, term: Int, holder: Unit }
@@ -44,8 +47,8 @@ pub spec fn is_past(handover: Handover?, now: Seconds) -> Bool {
   if handover is some(request) { request.asked_at <= now }
 }
 
-// The only message. Each controller sends one to each peer every second, and it says everything, so
-// the next one makes up for any that's lost.
+// The only message. Each steady controller sends one to each peer every second, and it says
+// everything, so the next one makes up for any that's lost.
 pub data Message {
   from: Unit,
   to: Unit,

@@ -31,7 +31,10 @@ pub fn event_line(now: Seconds, event: Event, policy: Policy) -> Text {
   text = match event {
     :changed(unit, change, early_after) => describe_change(name(unit), change) + mark(early_after)
     :crashed(unit) => "{name(unit)} crashes"
-    :returned(unit, early_after) => "{name(unit)} returns, and cools{mark(early_after)}"
+    :returned(unit, false, early_after) => "{name(unit)} returns, and cools{mark(early_after)}"
+    :returned(unit, true, early_after) => {
+      "{name(unit)} returns, and cools in silence: it keeps crashing{mark(early_after)}"
+    }
     :cut_off(units) => "the network cuts off {names(units)}"
     :reconnected(units) => "the network reconnects {names(units)}"
     :ordered(unit, true) => "the operator ends {name(unit)}'s turn"

@@ -21,7 +21,7 @@ pub data Scenario {
 pub type Event =
   | changed(Unit, Change, early_after: Seconds?)
   | crashed(Unit)
-  | returned(Unit, early_after: Seconds?)
+  | returned(Unit, is_unsteady: Bool, early_after: Seconds?)
   | cut_off(List<Unit>)
   | reconnected(List<Unit>)
   | ordered(Unit, had_turn: Bool)
@@ -131,13 +131,13 @@ spec fn counts(before: Meter, after: Meter, unit: Int, events: [Event]) -> Bool 
 spec fn is_start_of(event: Event, unit: Int) -> Bool {
   match event {
     :changed(who, change, _) => who == unit and change.is_start()
-    :returned(who, _) => who == unit
+    :returned(who, _, _) => who == unit
     else => false
   }
 }
 
 spec fn is_early_for(event: Event, unit: Int) -> Bool {
-  (event is :changed(who, _, some(_)) | :returned(who, some(_))) and who == unit
+  (event is :changed(who, _, some(_)) | :returned(who, _, some(_))) and who == unit
 }
 
 fn Simulation.apply_outages(edit self) -> List<Event> {
@@ -168,7 +168,8 @@ fn Simulation.apply_outages(edit self) -> List<Event> {
     } else {
       @cluster.restart(unit, @now)
       early_after = @meters[unit].start(@now, @cluster.policy.min_rest)
-      events.push(:returned(unit, early_after: early_after))
+      is_unsteady = @cluster.controllers[unit].is_unsteady(@now)
+      events.push(:returned(unit, is_unsteady: is_unsteady, early_after: early_after))
     }
   }
 
@@ -231,7 +232,7 @@ fn Simulation.watch_room(edit self, cooling: Int) -> Event? {
 fn Simulation.send_messages(edit self) {
   units = @cluster.policy.units
   for from in 0..units {
-    if @cluster.is_down[from] { continue }
+    if not @cluster.can_send(from, @now) { continue }
     for to in 0..units {
       if from == to { continue }
       if @outages.separates(from, to) {

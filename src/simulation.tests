@@ -44,7 +44,8 @@ test "the events tell the whole run, and the totals agree with them" (
   for _ in 0..400 {
     for event in run.step() {
       match event {
-        :changed(unit, :relieving(_) | :lost_contact | :covering, mark) | :returned(unit, mark) => {
+        :changed(unit, :relieving(_) | :lost_contact | :covering, mark)
+            | :returned(unit, _, mark) => {
           expect not cooling.has(unit)
           cooling.add(unit)
 
@@ -125,7 +126,7 @@ test "each order is reported once and truly, after the outages and before the me
         }
         :changed(unit, change, _) => has_duty[unit] = change is :relieving(_) | :took_duty
         :crashed(unit) => is_down[unit] = true
-        :returned(unit, _) => is_down[unit] = false
+        :returned(unit, _, _) => is_down[unit] = false
         else => {}
       }
     }
@@ -137,7 +138,7 @@ test "each order is reported once and truly, after the outages and before the me
 
 fn stage(event: Event) -> Int {
   match event {
-    :cut_off(_) | :reconnected(_) | :crashed(_) | :returned(_, _) => 0
+    :cut_off(_) | :reconnected(_) | :crashed(_) | :returned(_, _, _) => 0
     :ordered(_, _) => 1
     :changed(_, _, _) | :short(_) | :restored(_) => 2
   }
@@ -279,4 +280,27 @@ test "a unit that keeps crashing cools when it's up, and is covered for like one
   }
 
   expect run.network.counts == twin.network.counts
+}
+
+// Works out who is unsteady from the times of the returns alone.
+test "just the unsteady units are reported so, and none of their messages is counted" (seed: u32) {
+  var run = Simulation(Scenario {
+    policy: Policy { units: 4, need: 2, turn: 30, timeout: 3 },
+    plan: Plan { crash_every: 10, cut_every: 40, longest: 10 },
+    seed,
+  })
+
+  var returned_at = Map<Unit, Seconds>(), steady_at = [0; 4]
+  for now in 0..300 {
+    sent_before = run.network.counts.sent
+    for event in run.step() {
+      :returned(unit, is_unsteady, _) = event else continue
+      expect is_unsteady == (returned_at.get(unit) is some(last) and now - last <= 30)
+      returned_at[unit] = now
+      if is_unsteady { steady_at[unit] = now + 30 }
+    }
+
+    senders = [0, 1, 2, 3].count(unit => not run.cluster.is_down[unit] and now >= steady_at[unit])
+    expect run.network.counts.sent - sent_before == 3 * senders
+  }
 }
