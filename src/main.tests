@@ -679,6 +679,53 @@ test "a return is unsteady at ten timeouts after the last, and not a second late
   )
 }
 
+test "a unit that gets its duty back keeps its place in the queue" with scenarios {
+  expect_output(
+    "--units 5 --need 3 --turn 1h --min-rest 45m --for 7h --crash 5@50m+5m --crash 1@55m+7d",
+    """
+      3 of 5 units must run, in turns of 1h. All are cooling at the start.
+      00:00:17  unit 4 was extra, and stands down
+      00:00:17  unit 5 was extra, and stands down
+      00:45:19  unit 4 starts, to relieve unit 1
+      00:45:20  HANDOVER: unit 1 rests, relieved by unit 4
+      00:45:21  unit 5 starts, to relieve unit 2
+      00:45:22  HANDOVER: unit 2 rests, relieved by unit 5
+      00:50:00  unit 5 crashes
+      00:50:00  SHORT: 2 cooling, 3 needed
+      00:50:14  unit 1 starts: a running unit is silent (EARLY: off for 4m 54s)
+      00:50:14  cooling is restored, after 14s short
+      00:50:30  unit 1 begins a turn in a silent unit's place
+      00:55:00  unit 1 crashes
+      00:55:00  unit 5 returns, and cools (EARLY: off for 5m)
+      01:30:24  unit 2 starts, to relieve unit 3
+      01:30:25  HANDOVER: unit 3 rests, relieved by unit 2
+      02:15:27  unit 3 starts, to relieve unit 4
+      02:15:28  HANDOVER: unit 4 rests, relieved by unit 3
+      03:00:30  unit 4 starts, to relieve unit 5
+      03:00:31  HANDOVER: unit 5 rests, relieved by unit 4
+      03:45:33  unit 5 starts, to relieve unit 2
+      03:45:34  HANDOVER: unit 2 rests, relieved by unit 5
+      04:30:36  unit 2 starts, to relieve unit 3
+      04:30:37  HANDOVER: unit 3 rests, relieved by unit 2
+      05:15:39  unit 3 starts, to relieve unit 4
+      05:15:40  HANDOVER: unit 4 rests, relieved by unit 3
+      06:00:42  unit 4 starts, to relieve unit 5
+      06:00:43  HANDOVER: unit 5 rests, relieved by unit 4
+      06:45:45  unit 5 starts, to relieve unit 2
+      06:45:46  HANDOVER: unit 2 rests, relieved by unit 5
+      After 7h:
+        unit 1 ran for 50m 6s, 2 starts, 1 early
+        unit 2 ran for 5h 15m 42s, 3 starts
+        unit 3 ran for 5h 29m 56s, 3 starts
+        unit 4 ran for 4h 44m 54s, 4 starts
+        unit 5 ran for 4h 39m 52s, 5 starts, 1 early
+        415,200 messages: 0 lost, 0 delayed, 0 repeated
+        10 handovers
+        short of cooling 1 time, for 14s in all and 14s at most
+      """,
+  )
+}
+
 test "random crashes and cuts are reported" with scenarios {
   scenarios.run(main, autostart: false, () => {
     report = run_command("--for 30m --crash-every 3m --cut-every 3m --outage 1m").stdout

@@ -29,3 +29,14 @@ expect_line '  never short of cooling'
 "$PROGRAM" --units 8 --need 3 --for 7d --loss 10 --delay 2s --crash-every 1h --cut-every 1h > out
 expect_line "  $(grep -c HANDOVER out) handovers"
 grep -q "short of cooling $(grep -c 'cooling is restored' out) times" out
+
+# While unit 1 is down for days, unit 5 still gets its rests, whichever way it came by its duty.
+queue='--units 5 --need 3 --turn 1h --min-rest 45m'
+"$PROGRAM" $queue --for 7d --crash 5@50m+5m --crash 1@55m+7d > out
+expect_line '03:00:30  unit 4 starts, to relieve unit 5'
+[ "$(grep -c 'ran for 12[56]h' out)" = 4 ]
+
+"$PROGRAM" $queue --for 27h --crash 1@22h+7d --crash 5@22h+5s > out
+expect_line '24:01:16  unit 4 starts, to relieve unit 5'
+expect_line '  unit 5 ran for 17h 37s, 15 starts, 1 early'
+expect_line '  56 handovers'
