@@ -228,6 +228,15 @@ pub fn Peers.has_longer_wait(self, overdue: Seconds, now: Seconds) -> Bool {
       and duty.term >= slot.latest_term
   }
 
+  // Whatever was heard in the past, the only unit in contact in its slot is never passed over.
+  claim every unit in 0..@peers.size {
+    if @report(unit, now) is some(said)
+        and said.overdue > overdue
+        and said.status is :on_duty(duty) {
+      result or any other in 0..@peers.size { other != unit and @slot_of(other, now) == duty.slot }
+    }
+  }
+
   for unit in 0..@peers.size {
     report = @report(unit, now) else continue
     :on_duty(duty) = report.status else continue

@@ -304,3 +304,71 @@ test "just the unsteady units are reported so, and none of their messages is cou
     expect run.network.counts.sent - sent_before == 3 * senders
   }
 }
+
+// Crashes and cuts of five units, close together. One of them outlasts the run.
+fn burst_of_outages(edit rng: random.Rng) -> List<Outage> {
+  var outages = List<Outage>()
+  for at in 0..rng.between(2, 5) {
+    span = Span {
+      units: [Unit(rng.below(5))],
+      from: rng.between(100, 110),
+      length: if at == 0 { 1000 } else { rng.between(1, 15) },
+    }
+
+    outages.push(Outage { kind: if rng.below(4) == 0 { :cut } else { :crash }, span })
+  }
+
+  outages
+}
+
+// How long each unit had waited for relief as of the last second, if it was in the standby's reach
+// and nobody else there had its job. A message is proved to give its sender's true wait.
+fn Simulation.waits(self, standby: Unit) -> Map<Unit, Seconds> {
+  then = @now - 1
+  peers = @cluster.controllers.filter(peer => {
+    @cluster.can_send(peer.unit, then) and not @outages.separates(peer.unit, standby)
+  })
+
+  var waits = Map<Unit, Seconds>()
+  for peer in peers {
+    duty = peer.duty() else continue
+    if peers.any(other => other.duty()?.supersedes(duty) == true) { continue }
+
+    waits[peer.unit] = peer.message_to(standby, then).overdue
+  }
+
+  waits
+}
+
+test "after a calm timeout, the longest wait goes first, whatever outages came before" (
+  seed: u32,
+  has_orders: Bool,
+) {
+  var rng = random.new(seed)
+  policy = Policy {
+    units: 5,
+    need: rng.between(2, 3),
+    turn: 20,
+    timeout: rng.between(3, 5),
+    min_rest: rng.below(30),
+  }
+
+  plan = Plan { outages: burst_of_outages(edit rng) }
+  orders: List<Order> = if has_orders { random_orders(seed) } else { [] }
+  var run = Simulation(Scenario { policy, plan, orders }), calm_since = 0
+  for now in 0..300 {
+    before = copy run
+    for event in run.step() {
+      if event is :crashed(_) | :returned(_, _, _) | :cut_off(_) | :reconnected(_) {
+        calm_since = now
+      }
+
+      :changed(standby, :relieving(first), _) = event else continue
+      if now - calm_since < policy.timeout { continue }
+
+      // Messages are read one by one, so a wait that's just a second longer may yet lose.
+      wait = before.cluster.controllers[first].message_to(standby, now - 1).overdue
+      for _, other in before.waits(standby) { expect other <= wait + 1 }
+    }
+  }
+}
