@@ -24,6 +24,8 @@ None.
 13. Without `--end-turn`, no turn is cut short, and none of the rules on orders changes a run.
 14. An unsteady unit cools whenever its controller is up, and is covered for like one that's down,
     whatever `--min-rest` and `--min-run` are.
+15. Once messages have flowed perfectly for a timeout, with no new crash or return, the longest wait
+    among the units in contact goes first, whatever outages came before.
 
 ## Other rules that a user would notice
 - A unit stops while its controller is down, and its turn doesn't pause.

@@ -3,7 +3,7 @@
 // A message's own timestamp can't show how long it was on its way, since the clocks differ. But it
 // echoes one of the receiver's timestamps, and can't be older than that. So a peer is in contact
 // while it has echoed a recent one, which also shows that the link works in both directions.
-import ./protocol { Message, Policy, Seconds, Status, Unit }
+import ./protocol { Duty, Message, Policy, Seconds, Status, Unit }
 
 // What a peer said about itself, at some time after `echo` by our clock.
 pub data Report { status: Status, run_time: Seconds, overdue: Seconds, echo: Seconds }
@@ -217,15 +217,14 @@ pub fn Peers.least_worn_standby(self, now: Seconds) -> Unit? {
   best
 }
 
-// Whether a reachable peer has waited longer than this for relief. One whose replacement has been
-// heard from is no longer waiting, though it hasn't said so yet.
+// Whether a reachable peer has waited longer than this for relief. One whose replacement is in
+// contact is no longer waiting, though it hasn't said so yet.
 pub fn Peers.has_longer_wait(self, overdue: Seconds, now: Seconds) -> Bool {
   claim result == any unit in 0..@peers.size {
     @report(unit, now) is some(said)
       and said.overdue > overdue
       and said.status is :on_duty(duty)
-      and @slots.get(duty.slot) is some(slot)
-      and duty.term >= slot.latest_term
+      and not @is_replaced(duty, now)
   }
 
   // Whatever was heard in the past, the only unit in contact in its slot is never passed over.
@@ -240,7 +239,26 @@ pub fn Peers.has_longer_wait(self, overdue: Seconds, now: Seconds) -> Bool {
   for unit in 0..@peers.size {
     report = @report(unit, now) else continue
     :on_duty(duty) = report.status else continue
-    if report.overdue > overdue and duty.term >= @slots[duty.slot].latest_term { return true }
+    if report.overdue > overdue and not @is_replaced(duty, now) { return true }
+  }
+
+  false
+}
+
+// Whether a reachable peer has a later term in this duty's slot. The slot's `latest_term` can't
+// tell, since the unit that had that term may be down for days.
+fn Peers.is_replaced(self, duty: Duty, now: Seconds) -> Bool {
+  claim result == any unit in 0..@peers.size {
+    @report(unit, now) is some(said)
+      and said.status is :on_duty(theirs)
+      and theirs.slot == duty.slot
+      and theirs.term > duty.term
+  }
+
+  for unit in 0..@peers.size {
+    report = @report(unit, now) else continue
+    :on_duty(theirs) = report.status else continue
+    if theirs.slot == duty.slot and theirs.term > duty.term { return true }
   }
 
   false
