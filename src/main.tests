@@ -726,6 +726,64 @@ test "a unit that gets its duty back keeps its place in the queue" with scenario
   )
 }
 
+test "the unit that was covering takes a silent unit's place before one that's ordered off"
+    with scenarios {
+  expect_output(
+    "--units 5 --need 2 --for 8h --crash 2@1h+1d --end-turn 1@1h20s",
+    """
+      2 of 5 units must run, in turns of 6h. All are cooling at the start.
+      00:00:17  unit 3 was extra, and stands down
+      00:00:17  unit 4 was extra, and stands down
+      00:00:17  unit 5 was extra, and stands down
+      01:00:00  unit 2 crashes
+      01:00:00  SHORT: 1 cooling, 2 needed
+      01:00:14  unit 3 starts: a running unit is silent
+      01:00:14  cooling is restored, after 14s short
+      01:00:20  the operator ends unit 1's turn
+      01:00:21  unit 4 starts, to relieve unit 1
+      01:00:22  HANDOVER: unit 1 is relieved by unit 4, but cools on: a running unit is silent
+      01:00:30  unit 3 begins a turn in a silent unit's place
+      01:00:46  unit 1 was extra, and stands down
+      07:00:22  unit 5 starts, to relieve unit 4
+      07:00:23  HANDOVER: unit 4 rests, relieved by unit 5
+      07:00:31  unit 1 starts, to relieve unit 3
+      07:00:32  HANDOVER: unit 3 rests, relieved by unit 1
+      After 8h:
+        unit 1 ran for 2h 15s, 2 starts
+        unit 2 ran for 1h, 1 start
+        unit 3 ran for 6h 35s, 2 starts
+        unit 4 ran for 6h 19s, 2 starts
+        unit 5 ran for 59m 55s, 2 starts
+        475,200 messages: 0 lost, 0 delayed, 0 repeated
+        3 handovers
+        short of cooling 1 time, for 14s in all and 14s at most
+      """,
+  )
+}
+
+test "a relieved unit takes a silent unit's place if there's no other extra" with scenarios {
+  expect_output(
+    "--units 3 --need 2 --for 4h --crash 2@2h59m47s+1d",
+    """
+      2 of 3 units must run, in turns of 6h. All are cooling at the start.
+      00:00:17  unit 3 was extra, and stands down
+      02:59:47  unit 2 crashes
+      02:59:47  SHORT: 1 cooling, 2 needed
+      03:00:01  unit 3 starts, to relieve unit 1
+      03:00:01  cooling is restored, after 14s short
+      03:00:02  HANDOVER: unit 1 is relieved by unit 3, but cools on: a running unit is silent
+      03:00:18  unit 1 begins a turn in a silent unit's place
+      After 4h:
+        unit 1 ran for 4h, 1 start
+        unit 2 ran for 2h 59m 47s, 1 start
+        unit 3 ran for 1h 16s, 2 starts
+        79,174 messages: 0 lost, 0 delayed, 0 repeated
+        1 handover
+        short of cooling 1 time, for 14s in all and 14s at most
+      """,
+  )
+}
+
 test "random crashes and cuts are reported" with scenarios {
   scenarios.run(main, autostart: false, () => {
     report = run_command("--for 30m --crash-every 3m --cut-every 3m --outage 1m").stdout
