@@ -37,6 +37,7 @@ type Record {
   rested_at: Seconds = 0,
   returned_at: Seconds? = none,
   steady_at: Seconds = 0,
+  is_relieved: Bool = false,  // whether its latest change since it restarted was a handover
   arrivals: Set<Seconds> = Set(),
   run_time: Seconds = 0,
   turn_ends_at: Seconds = 0,
@@ -53,6 +54,8 @@ type Dispatch {
   echo: Seconds?,
   was_resting: Bool,
   was_rested: Bool,
+  was_extra: Bool,
+  was_relieved: Bool,
   run_time: Seconds,
 }
 
@@ -123,6 +126,7 @@ fn Audit.give_orders(edit self) {
 fn Audit.restart(edit self, unit: Unit) {
   @cluster.restart(unit, @now)
   @records[unit].cooling_since = @now
+  @records[unit].is_relieved = false
   @records[unit].latest.clear()
   @records[unit].in_time.clear()
 
@@ -175,6 +179,8 @@ fn Audit.send(edit self, from: Unit, to: Unit, delay: Seconds) {
     echo: @records[from].latest.get(to),
     was_resting: @is_resting(from),
     was_rested: @is_resting(from) and @has_had_its_rest(from),
+    was_extra: @cluster.is_cooling(from) and @cluster.controllers[from].duty() is none,
+    was_relieved: @records[from].is_relieved,
     run_time: @records[from].run_time,
   }
 
@@ -248,9 +254,24 @@ fn Audit.check_change(edit self, unit: Unit, change: Change) {
       }
     }
     :stood_down => @check_stop(unit)
-    :took_duty => @records[unit].turn_ends_at = @now + @cluster.policy.turn
+    :took_duty => {
+      @check_takeover(unit)
+      @records[unit].turn_ends_at = @now + @cluster.policy.turn
+    }
     :lost_contact | :covering => @records[unit].cooling_since = @now
     :superseded_by(_) => {}
+  }
+
+  @records[unit].is_relieved = change.replacement() is not none
+}
+
+// Of the extras in reach, those that are cooling on after a handover come last, and the lowest
+// number comes first in each group.
+fn Audit.check_takeover(self, unit: Unit) {
+  for peer in @reachable(unit) {
+    if not peer.was_extra { continue }
+
+    expect (@records[unit].is_relieved, unit) < (peer.was_relieved, peer.from)
   }
 }
 
