@@ -26,6 +26,8 @@ None.
     whatever `--min-rest` and `--min-run` are.
 15. Once messages have flowed perfectly for a timeout, with no new crash or return, the longest wait
     among the units in contact goes first, whatever outages came before.
+16. A unit that's cooling on after a handover takes no silent unit's place while it has word of an
+    ordinary extra in contact.
 
 ## Other rules that a user would notice
 - A unit stops while its controller is down, and its turn doesn't pause.
@@ -59,6 +61,8 @@ None.
   in contact, and starts a full turn. The silent unit becomes extra when it's back. If it's heard
   sooner, it keeps its duty. It may also get its duty back if the other never heard it in that duty,
   or has restarted since.
+- A unit that's cooling on after a handover stays behind the ordinary extras even if it loses contact
+  meanwhile. One whose job passed without a handover is an ordinary extra.
 - A replacement may crash with its confirmation on the way. Nobody can tell, so the old unit rests,
   and the room is short until the silence is noticed.
 - Running hours, the duty, the end of its turn, how long its confirmation may count and the time of

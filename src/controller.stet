@@ -16,6 +16,7 @@ data Turn {
 data Extra {
   needed_at: Seconds,  // the last time that it had a reason to run
   alone_at: Seconds,   // the last time that it had no peer in contact, or else when it became extra
+  is_relieved: Bool,   // whether it's cooling on after a handover
 }
 
 // A unit that starts for a request promises to cool for as long as its confirmation could count. A
@@ -105,6 +106,8 @@ pub spec fn Controller.is_needed(self, now: Seconds) -> Bool {
   @role is :on_duty(_) or (@role is :extra(extra) and extra.needed_at == now)
 }
 
+pub spec fn Controller.is_relieved(self) -> Bool { @role is :extra(extra) and extra.is_relieved }
+
 // Whatever a unit has confirmed stays true for the rest of this second. It also stays true for as
 // long as the confirmation could count, unless the message just heard closes the request. This
 // compares the times of two controllers, so it's only of use in a cluster that has one clock.
@@ -144,7 +147,9 @@ pub fn Controller.new(unit: Unit, policy: Policy, now: Seconds) -> Controller {
   Controller { unit, policy, started_at: now, role, peers: Peers(policy, now) }
 }
 
-fn extra_from(now: Seconds) -> Role { :extra(Extra { needed_at: now, alone_at: now }) }
+fn extra_from(now: Seconds, is_relieved: Bool = false) -> Role {
+  :extra(Extra { needed_at: now, alone_at: now, is_relieved })
+}
 
 // Starts again after a crash. Only the running time, the duty, the end of its turn, its promise and
 // the time of its last return survive one, so a real controller has to save a new duty before it
@@ -152,7 +157,7 @@ fn extra_from(now: Seconds) -> Role { :extra(Extra { needed_at: now, alone_at: n
 pub fn Controller.restart(edit self, now: Seconds) {
   claim @is_cooling() and @is_needed(now) and @duty() == (old self).duty()
   claim @turn_ends_at() == (old self).turn_ends_at() and @run_time == old @run_time
-  claim @started_at == now and @promise == old @promise
+  claim @started_at == now and @promise == old @promise and not @is_relieved()
 
   // All that was asked or heard before the crash is forgotten.
   claim @requests() is none and @confirms() is none
@@ -248,7 +253,7 @@ pub fn Controller.message_to(self, to: Unit, now: Seconds) -> Message {
   // A unit gives its true status, rest, hours and wait for relief.
   claim match result.status {
     :standby(left) => @role is :standby(since) and left == max(since + @policy.min_rest - now, 0)
-    :extra => @is_cooling() and @duty() is none
+    :extra(is_relieved) => @is_cooling() and @duty() is none and is_relieved == @is_relieved()
     :on_duty(duty) => @is_cooling() and @duty() == duty
   }
 
@@ -260,7 +265,7 @@ pub fn Controller.message_to(self, to: Unit, now: Seconds) -> Message {
 
   status: Status = match @role {
     :standby(since) => :standby(rest_left: rest_left(since, @policy, now))
-    :extra(_) => :extra
+    :extra(extra) => :extra(is_relieved: extra.is_relieved)
     :on_duty(turn) => :on_duty(turn.duty)
   }
 
@@ -385,6 +390,10 @@ pub fn Controller.receive(edit self, message: Message, now: Seconds) -> Change? 
   // Whenever the job passes on a good confirmation, that's reported as a handover. Nothing else is.
   claim result?.replacement() == if is_confirmed and @duty() is none { message.from } else { none }
 
+  // A unit counts as relieved from when it cools on after a handover, for whatever reason.
+  claim @is_relieved()
+    == ((old self).is_relieved() or (result?.replacement() is not none and @is_cooling()))
+
   // A unit is reported to start, or to rest, exactly when it does.
   claim reports_switch(result, (old self).is_cooling(), @is_cooling())
   claim (result is :relieved_by(_)) == ((old self).is_cooling() and not @is_cooling())
@@ -426,13 +435,13 @@ pub fn Controller.receive(edit self, message: Message, now: Seconds) -> Change? 
 
       // While another slot is vacant, the room needs this unit even though it has been relieved.
       if @peers.count_vacancies(now) > 0 {
-        @role = extra_from(now)
+        @role = extra_from(now, is_relieved: true)
         return :relieved_but_needed(message.from)
       }
 
       // The unit that this one relieved may yet rest on its word, so that has to stay true.
       if @promise is some(promise) and now <= promise.until {
-        @role = extra_from(now)
+        @role = extra_from(now, is_relieved: true)
         return :relieved_but_bound(message.from)
       }
 
@@ -490,13 +499,19 @@ pub fn Controller.tick(edit self, now: Seconds) -> Change? {
     == ((old @role) is :extra(extra)
       and now - extra.alone_at > @policy.timeout
       and not @peers.is_alone(now)
-      and not @peers.has_extra_before(@unit, now)
+      and not @peers.has_extra_before(@unit, extra.is_relieved, now)
       and @peers.abandoned_slot(now) is not none)
 
   claim (result == :took_duty) == ((old self).duty() is none and @duty() is not none)
   claim if result == :took_duty and @duty() is some(duty) {
     @peers.abandoned_slot(now) == (duty.slot, duty.term - 1)
       and @turn_ends_at() == now + @policy.turn
+  }
+
+  // A relieved unit stays so while it's extra, and leaves a silent unit's place to an ordinary one.
+  claim @is_relieved() == ((old self).is_relieved() and @role is :extra(_))
+  claim if (old self).is_relieved() and @duty() is not none {
+    every other in 0..@policy.units { not @peers.says_extra(other, false, now) }
   }
 
   // Time alone never ends a duty, and an extra rests only if enough others say that they're
@@ -595,7 +610,7 @@ fn Controller.tick_on_standby(edit self, since: Seconds, now: Seconds) -> Change
 // sent after it was last needed, and a flickering link can't switch it on and off each second.
 fn Controller.tick_as_extra(edit self, extra: Extra, now: Seconds) -> Change? {
   if @peers.is_alone(now) {
-    @role = extra_from(now)
+    @role = extra_from(now, extra.is_relieved)
     return none
   }
 
@@ -617,9 +632,12 @@ fn Controller.tick_as_extra(edit self, extra: Extra, now: Seconds) -> Change? {
 }
 
 // An extra is cooling anyway, so it's slow to take a duty. That keeps a unit that was cut off from
-// ousting a healthy one as it comes back. Extras go one at a time, lowest number first.
+// ousting a healthy one as it comes back. Extras go one at a time.
 fn Controller.duty_to_take(self, extra: Extra, now: Seconds) -> Duty? {
-  if now - extra.alone_at <= @policy.timeout or @peers.has_extra_before(@unit, now) { return none }
+  if now - extra.alone_at <= @policy.timeout
+      or @peers.has_extra_before(@unit, extra.is_relieved, now) {
+    return none
+  }
 
   (slot, latest_term) = try @peers.abandoned_slot(now)
   Duty { slot, term: latest_term + 1, holder: @unit }

@@ -307,7 +307,7 @@ pub fn Peers.count_ahead_of(
   for other in 0..@peers.size {
     report = @report(other, now) else continue
     count += Int(match report.status {
-      :extra => true
+      :extra(_) => true
       :standby(rest_left) =>
         (rest_left > 1, report.run_time, other) < (not is_rested, run_time, unit)
       :on_duty(_) => false
@@ -329,20 +329,25 @@ pub spec fn Peers.is_ahead(
     is_less_worn = said.run_time < run_time or (said.run_time == run_time and other < unit)
     if rest_left <= 1 { not is_rested or is_less_worn } else { not is_rested and is_less_worn }
   } else {
-    @says_extra(other, now)
+    @report(other, now)?.status is :extra(_)
   }
 }
 
-spec fn Peers.says_extra(self, unit: Unit, now: Seconds) -> Bool {
-  @report(unit, now) is some(said) and said.status is :extra
+pub spec fn Peers.says_extra(self, unit: Unit, is_relieved: Bool, now: Seconds) -> Bool {
+  @report(unit, now) is some(said) and said.status is :extra(theirs) and theirs == is_relieved
 }
 
-pub fn Peers.has_extra_before(self, unit: Unit, now: Seconds) -> Bool {
-  require unit < @peers.size
-  claim result == any other in 0..unit { @says_extra(other, now) }
+// Whether a reachable extra comes before this one in taking a silent unit's place. One that's
+// relieved has just had its turn, so the ordinary ones come first, and then the lowest number.
+pub fn Peers.has_extra_before(self, unit: Unit, is_relieved: Bool, now: Seconds) -> Bool {
+  claim result == any other in 0..@peers.size {
+    (@says_extra(other, false, now) and (is_relieved or other < unit))
+      or (@says_extra(other, true, now) and is_relieved and other < unit)
+  }
 
-  for other in 0..unit {
-    if @report(other, now)?.status == :extra { return true }
+  for other in 0..@peers.size {
+    report = @report(other, now) else continue
+    if report.status is :extra(theirs) and (theirs, other) < (is_relieved, unit) { return true }
   }
 
   false
