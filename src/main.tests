@@ -784,6 +784,50 @@ test "a relieved unit takes a silent unit's place if there's no other extra" wit
   )
 }
 
+test "a wait that's longer by one second goes first" with scenarios {
+  expect_output(
+    "--units 3 --need 2 --min-rest 30m --for 70m --end-turn 2@10m --end-turn 1@10m1s",
+    """
+      2 of 3 units must run, in turns of 6h. All are cooling at the start.
+      00:00:17  unit 3 was extra, and stands down
+      00:10:00  the operator ends unit 2's turn
+      00:10:01  the operator ends unit 1's turn
+      00:30:19  unit 3 starts, to relieve unit 2
+      00:30:20  HANDOVER: unit 2 rests, relieved by unit 3
+      01:00:22  unit 2 starts, to relieve unit 1
+      01:00:23  HANDOVER: unit 1 rests, relieved by unit 2
+      After 1h 10m:
+        unit 1 ran for 1h 23s, 1 start
+        unit 2 ran for 39m 58s, 2 starts
+        unit 3 ran for 39m 58s, 2 starts
+        25,200 messages: 0 lost, 0 delayed, 0 repeated
+        2 handovers
+        never short of cooling
+      """,
+  )
+}
+
+fn expect_first_handover(arguments: Str, expected: Str) {
+  scenarios.run(main, autostart: false, () => {
+    report = run_command(arguments).stdout
+    expect report.lines().first_where(line => line.contains("HANDOVER")) == expected
+  })
+}
+
+test "of two equal waits, the lowest number goes first" with scenarios {
+  expect_first_handover(
+    "--units 3 --need 2 --min-rest 3m --for 4m --end-turn 1,2@1m",
+    "00:03:20  HANDOVER: unit 1 rests, relieved by unit 3",
+  )
+}
+
+test "a longer wait goes first from the second that its least run is complete" with scenarios {
+  expect_first_handover(
+    "--units 3 --need 2 --min-run 1m --for 4m --crash 2@115s+5s --end-turn 2@130s --end-turn 1@3m",
+    "00:03:02  HANDOVER: unit 2 rests, relieved by unit 3",
+  )
+}
+
 test "random crashes and cuts are reported" with scenarios {
   scenarios.run(main, autostart: false, () => {
     report = run_command("--for 30m --crash-every 3m --cut-every 3m --outage 1m").stdout
