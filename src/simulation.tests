@@ -351,6 +351,7 @@ test "after a calm timeout, the longest wait goes first, whatever outages came b
     turn: 20,
     timeout: rng.between(3, 5),
     min_rest: rng.below(30),
+    min_run: rng.below(21),
   }
 
   plan = Plan { outages: burst_of_outages(edit rng) }
@@ -366,9 +367,8 @@ test "after a calm timeout, the longest wait goes first, whatever outages came b
       :changed(standby, :relieving(first), _) = event else continue
       if now - calm_since < policy.timeout { continue }
 
-      // Messages are read one by one, so a wait that's just a second longer may yet lose.
       wait = before.cluster.controllers[first].message_to(standby, now - 1).overdue
-      for _, other in before.waits(standby) { expect other <= wait + 1 }
+      for _, other in before.waits(standby) { expect other <= wait }
     }
   }
 }
