@@ -38,6 +38,8 @@ None.
 - Units whose turns end together all ask the same standby, so they're relieved one after another, a
   few seconds apart. Whoever has waited longest goes first. If turns end faster than they can be
   handed over, they all run long.
+- Of equal waits, the request that arrives first wins, which on a perfect network is the lowest
+  number's. While messages are lost or delayed, a peer's wait is taken as it was last reported.
 - A standby is rested once it has been off for `--min-rest`. Peers ask it only when its message says
   so, so on a perfect network it starts two seconds after its rest is complete.
 - A request that's already out stands for up to a timeout, even if a less worn standby turns up.

@@ -228,6 +228,10 @@ fn Controller.is_waiting(self, turn: Turn, now: Seconds) -> Bool {
   now >= turn.ends_at and not @must_cool_on(now)
 }
 
+fn Controller.overdue(self, now: Seconds) -> Seconds {
+  if @role is :on_duty(turn) and @is_waiting(turn, now) { now - turn.ends_at } else { 0 }
+}
+
 pub fn Controller.duty(self) -> Duty? {
   if @role is :on_duty(turn) { turn.duty } else { none }
 }
@@ -260,6 +264,13 @@ pub fn Controller.message_to(self, to: Unit, now: Seconds) -> Message {
   claim result.run_time == @run_time and result.requests == @requests()
   claim result.overdue
     == if @has_had_least_run(now) { max(now - (@turn_ends_at() else now), 0) } else { 0 }
+  claim result.next_overdue
+    == if @has_had_least_run(now + 1) and @turn_ends_at() is some(end) {
+      max(now + 1 - end, 0)
+    } else {
+      0
+    }
+
   claim result.from == @unit and result.to == to
   claim result.sent_at == now and result.echo == @peers.echo_for(to)
 
@@ -276,11 +287,8 @@ pub fn Controller.message_to(self, to: Unit, now: Seconds) -> Message {
     echo: @peers.echo_for(to),
     status,
     run_time: @run_time,
-    overdue: if @role is :on_duty(turn) and @is_waiting(turn, now) {
-      now - turn.ends_at
-    } else {
-      0
-    },
+    overdue: @overdue(now),
+    next_overdue: @overdue(now + 1),
     requests: @requests(),
     confirms: @confirms(),
   }
@@ -356,7 +364,7 @@ pub fn Controller.receive(edit self, message: Message, now: Seconds) -> Change? 
       and message.status is :on_duty(theirs)
       and message.requests is some(request)
       and request.to == @unit
-      and not @peers.has_longer_wait(message.overdue, now) {
+      and not @peers.has_longer_wait(message, now) {
     (@duty() is some(duty) and duty.slot == theirs.slot and duty.term == theirs.term + 1)
       and @confirms() == request
       and @turn_ends_at() == now + @policy.turn
@@ -416,7 +424,7 @@ pub fn Controller.receive(edit self, message: Message, now: Seconds) -> Change? 
       if rest_left(since, @policy, now) > 0 { return none }
 
       // Without a queue, the units whose messages come first could take every rest.
-      if @peers.has_longer_wait(message.overdue, now) { return none }
+      if @peers.has_longer_wait(message, now) { return none }
 
       duty = Duty { slot: theirs.slot, term: theirs.term + 1, holder: @unit }
       @role = :on_duty(Turn { duty, ends_at: now + @policy.turn, confirms: request })

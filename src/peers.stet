@@ -3,10 +3,25 @@
 // A message's own timestamp can't show how long it was on its way, since the clocks differ. But it
 // echoes one of the receiver's timestamps, and can't be older than that. So a peer is in contact
 // while it has echoed a recent one, which also shows that the link works in both directions.
-import ./protocol { Duty, Message, Policy, Seconds, Status, Unit }
+import ./protocol { Duty, Message, Policy, Seconds, Status, Unit, quickest_answer }
 
-// What a peer said about itself, at some time after `echo` by our clock.
-pub data Report { status: Status, run_time: Seconds, overdue: Seconds, echo: Seconds }
+// What a peer said about itself, at some time between `echo` and `heard_at` by our clock.
+pub data Report {
+  status: Status,
+  run_time: Seconds,
+  overdue: Seconds,
+  next_overdue: Seconds,
+  echo: Seconds,
+  heard_at: Seconds,
+}
+
+// The wait to compare with that in a request. A second's messages are read one by one, so this
+// report may be a second behind. That's only certain if the request came without delay, and a guess
+// would make an equal wait look longer.
+fn Report.wait_beside(self, request: Message, now: Seconds) -> Seconds {
+  is_behind = @heard_at == now - 1 and request.echo == now - quickest_answer
+  if is_behind { @next_overdue } else { @overdue }
+}
 
 type Peer { last_sent_at: Seconds? = none, report: Report? = none }
 
@@ -49,7 +64,9 @@ pub fn Peers.hear(edit self, message: Message, now: Seconds) -> Bool {
       and report.status == message.status
       and report.run_time == message.run_time
       and report.overdue == message.overdue
+      and report.next_overdue == message.next_overdue
       and message.echo == report.echo
+      and report.heard_at == now
   }
 
   // A stale message makes nobody reachable, and keeps nobody so. A fresh one speaks only for its
@@ -91,7 +108,9 @@ pub fn Peers.hear(edit self, message: Message, now: Seconds) -> Bool {
     status: message.status,
     run_time: message.run_time,
     overdue: message.overdue,
+    next_overdue: message.next_overdue,
     echo,
+    heard_at: now,
   }
 
   if message.status is :on_duty(duty) {
@@ -217,12 +236,12 @@ pub fn Peers.least_worn_standby(self, now: Seconds) -> Unit? {
   best
 }
 
-// Whether a reachable peer has waited longer than this for relief. One whose replacement is in
-// contact is no longer waiting, though it hasn't said so yet.
-pub fn Peers.has_longer_wait(self, overdue: Seconds, now: Seconds) -> Bool {
+// Whether a reachable peer has waited longer for relief than the sender of this request. One whose
+// replacement is in contact is no longer waiting, though it hasn't said so yet.
+pub fn Peers.has_longer_wait(self, request: Message, now: Seconds) -> Bool {
   claim result == any unit in 0..@peers.size {
     @report(unit, now) is some(said)
-      and said.overdue > overdue
+      and said.wait_beside(request, now) > request.overdue
       and said.status is :on_duty(duty)
       and not @is_replaced(duty, now)
   }
@@ -230,7 +249,7 @@ pub fn Peers.has_longer_wait(self, overdue: Seconds, now: Seconds) -> Bool {
   // Whatever was heard in the past, the only unit in contact in its slot is never passed over.
   claim every unit in 0..@peers.size {
     if @report(unit, now) is some(said)
-        and said.overdue > overdue
+        and said.wait_beside(request, now) > request.overdue
         and said.status is :on_duty(duty) {
       result or any other in 0..@peers.size { other != unit and @slot_of(other, now) == duty.slot }
     }
@@ -239,7 +258,9 @@ pub fn Peers.has_longer_wait(self, overdue: Seconds, now: Seconds) -> Bool {
   for unit in 0..@peers.size {
     report = @report(unit, now) else continue
     :on_duty(duty) = report.status else continue
-    if report.overdue > overdue and not @is_replaced(duty, now) { return true }
+    if report.wait_beside(request, now) > request.overdue and not @is_replaced(duty, now) {
+      return true
+    }
   }
 
   false

@@ -61,3 +61,24 @@ test "a slot's latest term is the highest that was heard, in whatever order" {
   expect peers.abandoned_slot(40) is none
   expect peers.abandoned_slot(41) == (0, 5)
 }
+
+// A message from a unit on duty in a slot of its own, which is waiting for relief.
+fn waiting(from: Unit, echo: Seconds, overdue: Seconds) -> Message {
+  status: Status = :on_duty(Duty { slot: from, term: 0, holder: from })
+  Message { ..message(from, echo, status), overdue, next_overdue: overdue + 1 }
+}
+
+test "last second's wait has grown beside a prompt request, but not one that may be as old" {
+  var peers = Peers(Policy { ..policy, need: 3 }, 0)
+  expect peers.hear(waiting(2, echo: 20, overdue: 7), 22)
+  expect peers.has_longer_wait(waiting(1, echo: 21, overdue: 7), 23)
+  expect not peers.has_longer_wait(waiting(1, echo: 21, overdue: 8), 23)
+  expect not peers.has_longer_wait(waiting(1, echo: 20, overdue: 7), each(22, 23))
+}
+
+test "the wait of a peer that has fallen silent doesn't go on growing" {
+  var peers = Peers(Policy { ..policy, need: 3 }, 0)
+  expect peers.hear(waiting(2, echo: 20, overdue: 7), 22)
+  expect peers.has_longer_wait(waiting(1, echo: 22, overdue: 6), 24)
+  expect not peers.has_longer_wait(waiting(1, echo: 22, overdue: 7), 24)
+}

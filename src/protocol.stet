@@ -8,7 +8,8 @@ pub type Unit = Size
 pub type Seconds = Int
 
 // A question and its answer take two seconds at best.
-pub const shortest_timeout = 3
+pub const quickest_answer = 2
+pub const shortest_timeout = quickest_answer + 1
 
 // The operator's settings, which are the same on every controller.
 pub data Policy {
@@ -57,6 +58,7 @@ pub data Message {
   status: Status,
   run_time: Seconds = 0,
   overdue: Seconds = 0,  // how long past the end of its turn, if the sender is waiting for relief
+  next_overdue: Seconds = 0,  // the same a second later, if it keeps its duty
   requests: Handover? = none,
   confirms: Handover? = none,
 }
