@@ -39,7 +39,7 @@ None.
   few seconds apart. Whoever has waited longest goes first. If turns end faster than they can be
   handed over, they all run long.
 - Of equal waits, the request that arrives first wins, which on a perfect network is the lowest
-  number's. While messages are lost or delayed, a peer's wait is taken as it was last reported.
+  number's. While messages are lost or delayed, a shorter wait can go first.
 - A standby is rested once it has been off for `--min-rest`. Peers ask it only when its message says
   so, so on a perfect network it starts two seconds after its rest is complete.
 - A request that's already out stands for up to a timeout, even if a less worn standby turns up.
@@ -63,8 +63,8 @@ None.
   in contact, and starts a full turn. The silent unit becomes extra when it's back. If it's heard
   sooner, it keeps its duty. It may also get its duty back if the other never heard it in that duty,
   or has restarted since.
-- A unit that's cooling on after a handover stays behind the ordinary extras even if it loses contact
-  meanwhile. One whose job passed without a handover is an ordinary extra.
+- A unit that's cooling on after a handover stays behind the ordinary extras even if it loses
+  contact meanwhile. One whose job passed without a handover is an ordinary extra.
 - A replacement may crash with its confirmation on the way. Nobody can tell, so the old unit rests,
   and the room is short until the silence is noticed.
 - Running hours, the duty, the end of its turn, how long its confirmation may count and the time of

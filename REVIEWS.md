@@ -1,4 +1,6 @@
 # Reviews
+Each review describes the commit that it names. Bugs 1 to 4 have since been fixed, and a controller
+that keeps crashing is now covered for. The owner kept the other points, as README.md's limits.
 
 ## 2027-01-06, of commit 9f5a7f3
 Three bugs, all in who gets to rest. None leaves the room short.
