@@ -7,13 +7,6 @@ fn expect_output(arguments: Str, expected: Str) {
   })
 }
 
-fn expect_refusal(arguments: Str, message: Str) {
-  scenarios.run(main, autostart: false, () => {
-    expect run_command(arguments)
-      == CommandResult { exit_code: 2, stderr: "cooling: {message} (see --help)\n" }
-  })
-}
-
 fn parse(arguments: Str) -> Options { cli.parse<Options>("cooling", arguments.words().list()) }
 
 test "a calm run reports each handover" with scenarios {
@@ -807,6 +800,242 @@ test "a wait that's longer by one second goes first" with scenarios {
   )
 }
 
+test "a job that passes on a stale confirmation isn't a handover" with scenarios {
+  expect_output(
+    "--units 3 --need 1 --turn 2m --for 4m --cut 1@121s+20s",
+    """
+      1 of 3 units must run, in turns of 2m. All are cooling at the start.
+      00:00:17  unit 2 was extra, and stands down
+      00:00:17  unit 3 was extra, and stands down
+      00:02:01  the network cuts off unit 1
+      00:02:01  unit 2 starts, to relieve unit 1
+      00:02:21  the network reconnects unit 1
+      00:02:23  unit 1 cools on as an extra: unit 2 has its job
+      00:02:39  unit 1 was extra, and stands down
+      After 4m:
+        unit 1 ran for 2m 39s, 1 start
+        unit 2 ran for 2m 16s, 2 starts
+        unit 3 ran for 17s, 1 start
+        1,440 messages: 80 lost, 0 delayed, 0 repeated
+        0 handovers
+        never short of cooling
+      """,
+  )
+}
+
+test "an extra that has handed over stays last in line through lost contact" with scenarios {
+  expect_output(
+    "--units 4 --need 2 --for 3m --crash 2@1m+1h --end-turn 1@73s --cut 1@77s+30s --cut 3@77s+30s",
+    """
+      2 of 4 units must run, in turns of 6h. All are cooling at the start.
+      00:00:17  unit 3 was extra, and stands down
+      00:00:17  unit 4 was extra, and stands down
+      00:01:00  unit 2 crashes
+      00:01:00  SHORT: 1 cooling, 2 needed
+      00:01:13  the operator ends unit 1's turn
+      00:01:14  unit 3 starts, to relieve unit 1
+      00:01:14  cooling is restored, after 14s short
+      00:01:15  HANDOVER: unit 1 is relieved by unit 3, but cools on: a running unit is silent
+      00:01:15  unit 4 starts: a running unit is silent
+      00:01:17  the network cuts off unit 1
+      00:01:17  the network cuts off unit 3
+      00:01:47  the network reconnects unit 1, unit 3
+      00:02:04  unit 4 begins a turn in a silent unit's place
+      00:02:20  unit 1 was extra, and stands down
+      After 3m:
+        unit 1 ran for 2m 20s, 1 start
+        unit 2 ran for 1m, 1 start
+        unit 3 ran for 2m 3s, 2 starts
+        unit 4 ran for 2m 2s, 2 starts
+        1,800 messages: 240 lost, 0 delayed, 0 repeated
+        1 handover
+        short of cooling 1 time, for 14s in all and 14s at most
+      """,
+  )
+}
+
+test "an extra that has handed over is an ordinary one after a crash" with scenarios {
+  expect_output(
+    "--units 5 --need 2 --for 4m --crash 2@1m+1h --end-turn 1@80s --crash 1@83s+2s",
+    """
+      2 of 5 units must run, in turns of 6h. All are cooling at the start.
+      00:00:17  unit 3 was extra, and stands down
+      00:00:17  unit 4 was extra, and stands down
+      00:00:17  unit 5 was extra, and stands down
+      00:01:00  unit 2 crashes
+      00:01:00  SHORT: 1 cooling, 2 needed
+      00:01:14  unit 3 starts: a running unit is silent
+      00:01:14  cooling is restored, after 14s short
+      00:01:20  the operator ends unit 1's turn
+      00:01:21  unit 4 starts, to relieve unit 1
+      00:01:22  HANDOVER: unit 1 is relieved by unit 4, but cools on: a running unit is silent
+      00:01:23  unit 1 crashes
+      00:01:25  unit 1 returns, and cools
+      00:01:56  unit 1 begins a turn in a silent unit's place
+      00:02:12  unit 3 was extra, and stands down
+      After 4m:
+        unit 1 ran for 3m 58s, 2 starts
+        unit 2 ran for 1m, 1 start
+        unit 3 ran for 1m 15s, 2 starts
+        unit 4 ran for 2m 56s, 2 starts
+        unit 5 ran for 17s, 1 start
+        4,072 messages: 0 lost, 0 delayed, 0 repeated
+        1 handover
+        short of cooling 1 time, for 14s in all and 14s at most
+      """,
+  )
+}
+
+test "an unsteady unit has a turn to end until it hears that another has its job" with scenarios {
+  expect_output(
+    "--units 3 --need 1 --timeout 5s --for 3m --crash 1@30s+2s --crash 1@40s+2s --end-turn 1@1m --end-turn 1@95s",
+    """
+      1 of 3 units must run, in turns of 6h. All are cooling at the start.
+      00:00:07  unit 2 was extra, and stands down
+      00:00:07  unit 3 was extra, and stands down
+      00:00:30  unit 1 crashes
+      00:00:30  SHORT: 0 cooling, 1 needed
+      00:00:32  unit 1 returns, and cools
+      00:00:32  cooling is restored, after 2s short
+      00:00:40  unit 1 crashes
+      00:00:40  SHORT: 0 cooling, 1 needed
+      00:00:42  unit 1 returns, and cools in silence: it keeps crashing
+      00:00:42  cooling is restored, after 2s short
+      00:00:44  unit 2 starts: a running unit is silent
+      00:00:50  unit 2 begins a turn in a silent unit's place
+      00:01:00  the operator ends unit 1's turn
+      00:01:34  unit 1 cools on as an extra: unit 2 has its job
+      00:01:35  the operator finds unit 1 with no turn to end
+      00:01:40  unit 1 was extra, and stands down
+      After 3m:
+        unit 1 ran for 1m 36s, 3 starts
+        unit 2 ran for 2m 23s, 2 starts
+        unit 3 ran for 7s, 1 start
+        972 messages: 0 lost, 0 delayed, 0 repeated
+        0 handovers
+        short of cooling 2 times, for 4s in all and 2s at most
+      """,
+  )
+}
+
+test "the first turns are spread evenly, even if the turn doesn't divide" with scenarios {
+  expect_output(
+    "--units 4 --need 3 --turn 100s --timeout 3s --for 150s",
+    """
+      3 of 4 units must run, in turns of 1m 40s. All are cooling at the start.
+      00:00:05  unit 4 was extra, and stands down
+      00:00:35  unit 4 starts, to relieve unit 1
+      00:00:36  HANDOVER: unit 1 rests, relieved by unit 4
+      00:01:08  unit 1 starts, to relieve unit 2
+      00:01:09  HANDOVER: unit 2 rests, relieved by unit 1
+      00:01:41  unit 2 starts, to relieve unit 3
+      00:01:42  HANDOVER: unit 3 rests, relieved by unit 2
+      00:02:16  unit 3 starts, to relieve unit 4
+      00:02:17  HANDOVER: unit 4 rests, relieved by unit 3
+      After 2m 30s:
+        unit 1 ran for 1m 58s, 2 starts
+        unit 2 ran for 1m 58s, 2 starts
+        unit 3 ran for 1m 56s, 2 starts
+        unit 4 ran for 1m 47s, 2 starts
+        1,800 messages: 0 lost, 0 delayed, 0 repeated
+        4 handovers
+        never short of cooling
+      """,
+  )
+}
+
+test "a seed always gives the same losses, delays and repeats" with scenarios {
+  expect_output(
+    "--units 3 --need 1 --turn 2m --for 7m --loss 30 --repeat 20 --delay 3s --seed 7",
+    """
+      1 of 3 units must run, in turns of 2m. All are cooling at the start.
+      00:00:17  unit 3 was extra, and stands down
+      00:00:21  unit 2 was extra, and stands down
+      00:02:04  unit 3 starts, to relieve unit 1
+      00:02:07  HANDOVER: unit 1 rests, relieved by unit 3
+      00:04:05  unit 2 starts, to relieve unit 3
+      00:04:06  HANDOVER: unit 3 rests, relieved by unit 2
+      00:06:10  unit 1 starts, to relieve unit 2
+      00:06:12  HANDOVER: unit 2 rests, relieved by unit 1
+      After 7m:
+        unit 1 ran for 2m 57s, 2 starts
+        unit 2 ran for 2m 28s, 2 starts
+        unit 3 ran for 2m 19s, 2 starts
+        2,520 messages: 772 lost, 1,333 delayed, 350 repeated
+        3 handovers
+        never short of cooling
+      """,
+  )
+}
+
+test "a seed always gives the same crashes and cuts" with scenarios {
+  expect_output(
+    "--units 4 --need 2 --turn 5m --min-rest 1m --min-run 30s --for 15m --loss 10 --delay 2s "
+      + "--crash-every 4m --cut-every 6m --outage 1m --end-turn 1,2@7m --seed 5",
+    """
+      2 of 4 units must run, in turns of 5m. All are cooling at the start.
+      00:00:30  unit 3 was extra, and stands down
+      00:00:30  unit 4 was extra, and stands down
+      00:00:37  unit 1 crashes
+      00:00:37  SHORT: 1 cooling, 2 needed
+      00:00:51  unit 3 starts: a running unit is silent (EARLY: off for 21s)
+      00:00:51  cooling is restored, after 14s short
+      00:01:04  unit 1 returns, and cools (EARLY: off for 27s)
+      00:01:21  unit 3 was extra, and stands down
+      00:01:32  unit 4 crashes
+      00:02:06  unit 4 returns, and cools
+      00:02:33  unit 3 starts, to relieve unit 1
+      00:02:36  HANDOVER: unit 1 rests, relieved by unit 3
+      00:02:36  unit 4 was extra, and stands down
+      00:04:36  the network cuts off unit 1
+      00:04:48  unit 1 starts: a running unit is silent
+      00:05:01  unit 4 starts, to relieve unit 2
+      00:05:04  HANDOVER: unit 2 rests, relieved by unit 4
+      00:05:15  the network reconnects unit 1
+      00:05:34  unit 1 was extra, and stands down
+      00:06:57  unit 3 crashes
+      00:06:57  SHORT: 1 cooling, 2 needed
+      00:07:00  the operator finds unit 1 with no turn to end
+      00:07:00  the operator finds unit 2 with no turn to end
+      00:07:09  unit 1 starts: a running unit is silent
+      00:07:09  cooling is restored, after 12s short
+      00:07:10  unit 3 returns, and cools (EARLY: off for 13s)
+      00:07:39  unit 1 was extra, and stands down
+      00:07:43  unit 2 starts, to relieve unit 3
+      00:07:46  HANDOVER: unit 3 rests, relieved by unit 2
+      00:08:01  unit 3 crashes
+      00:08:34  unit 3 returns, and cools in silence: it keeps crashing (EARLY: off for 48s)
+      00:10:02  unit 1 starts, to relieve unit 4
+      00:10:03  HANDOVER: unit 4 rests, relieved by unit 1
+      00:10:54  unit 3 crashes
+      00:11:01  unit 2 crashes
+      00:11:01  SHORT: 1 cooling, 2 needed
+      00:11:12  unit 4 starts: a running unit is silent
+      00:11:12  cooling is restored, after 11s short
+      00:11:14  unit 2 returns, and cools (EARLY: off for 13s)
+      00:11:42  unit 4 was extra, and stands down
+      00:12:05  unit 3 returns, and cools
+      00:12:23  the network cuts off unit 2
+      00:12:35  unit 3 was extra, and stands down
+      00:12:36  the network cuts off unit 2, unit 4
+      00:12:36  unit 4 starts: a running unit is silent (EARLY: off for 54s)
+      00:12:47  the network reconnects unit 4
+      00:12:52  unit 4 begins a turn in a silent unit's place
+      00:13:18  the network reconnects unit 2
+      00:13:21  unit 2 cools on as an extra: unit 4 has its job
+      00:13:37  unit 2 was extra, and stands down
+      After 15m:
+        unit 1 ran for 8m 23s, 5 starts, 1 early
+        unit 2 ran for 10m 45s, 3 starts, 1 early
+        unit 3 ran for 8m 50s, 6 starts, 3 early
+        unit 4 ran for 8m 56s, 5 starts, 1 early
+        9,807 messages: 1,516 lost, 5,505 delayed, 0 repeated
+        4 handovers
+        short of cooling 3 times, for 37s in all and 14s at most
+      """,
+  )
+}
+
 fn expect_first_handover(arguments: Str, expected: Str) {
   scenarios.run(main, autostart: false, () => {
     report = run_command(arguments).stdout
@@ -899,31 +1128,30 @@ test "with no options, a run is a day without faults" {
   }
 }
 
-table Refused | arguments: Str              | message: Str {
-  too_few     | "--units 2 --need 3"        | "--need is more than --units"
-  too_many    | "--units 1001 --for 1s"     | "--units must be 1 to 1000"
-  no_need     | "--need 0"                  | "--need must be at least 1"
-  hasty       | "--timeout 2s"              | "--timeout must be at least 3s"
-  short_turn  | "--turn 15s"                | "--turn must be longer than --timeout"
-  stranger    | "--cut 5@1m+1m"             | "--crash or --cut names a unit that isn't there"
-  constant    | "--crash-every 0s"          | "--crash-every: must be whole seconds, and at least 1s"
-  long_run    | "--turn 10m --min-run 601s" | "--min-run is longer than --turn"
-  part_run    | "--min-run 1.5s"            | "--min-run: must be whole seconds, and not negative"
-  part_rest   | "--min-rest 1.5s"           | "--min-rest: must be whole seconds, and not negative"
-  no_panel    | "--units 3 --end-turn 4@5m" | "--end-turn names a unit that isn't there"
-  fraction    | "--for 1.5s"                | "--for: must be whole seconds, and not negative"
+table Refused | arguments: Str                         | message: Str {
+  too_few     | "--units 2 --need 3"                   | "--need is more than --units"
+  too_many    | "--units 1001 --for 1s"                | "--units must be 1 to 1000"
+  no_need     | "--need 0"                             | "--need must be at least 1"
+  hasty       | "--timeout 2s"                         | "--timeout must be at least 3s"
+  short_turn  | "--turn 15s"                           | "--turn must be longer than --timeout"
+  stranger    | "--cut 5@1m+1m"                        | "--crash or --cut names a unit that isn't there"
+  constant    | "--crash-every 0s"                     | "--crash-every: must be whole seconds, and at least 1s"
+  long_run    | "--turn 10m --min-run 601s"            | "--min-run is longer than --turn"
+  part_run    | "--min-run 1.5s"                       | "--min-run: must be whole seconds, and not negative"
+  part_rest   | "--min-rest 1.5s"                      | "--min-rest: must be whole seconds, and not negative"
+  no_panel    | "--units 3 --end-turn 4@5m"            | "--end-turn names a unit that isn't there"
+  fraction    | "--for 1.5s"                           | "--for: must be whole seconds, and not negative"
+  cut_of_all  | "--units 3 --for 4m --cut 1,2,3@1m+2m" | "--cut must leave a unit on the other side"
+  bad_order   | "--end-turn 1@5m+1m"                   | "--end-turn must be units and a time in whole seconds, as in 1,2@3h"
+  no_length   | "--crash 1@1m+0s"                      | "--crash must be units, a start and a length in whole seconds, as in 1,2@3h+20m"
 }
 
 test "settings that make no sense are refused" with scenarios {
   refused = each(Refused.all)
-  expect_refusal(refused.arguments, refused.message)
-}
-
-test "a malformed order is refused" with scenarios {
-  expect_refusal(
-    "--end-turn 1@5m+1m",
-    "--end-turn must be units and a time in whole seconds, as in 1,2@3h",
-  )
+  scenarios.run(main, autostart: false, () => {
+    expect run_command(refused.arguments)
+      == CommandResult { exit_code: 2, stderr: "cooling: {refused.message} (see --help)\n" }
+  })
 }
 
 expect parse("--turn 10m --min-run 10m").scenario().policy.min_run == 600
@@ -934,13 +1162,6 @@ test "a unit isn't said to be reconnected while another cut still holds it" with
     expect report.lines().filter(line => line.contains("reconnects"))
       == ["00:06:00  the network reconnects unit 3"]
   })
-}
-
-test "a cut that would separate nobody is refused" with scenarios {
-  expect_refusal(
-    "--units 3 --for 4m --cut 1,2,3@1m+2m",
-    "--cut must leave a unit on the other side",
-  )
 }
 
 type Cut { members: Members, from: Start, length: Lasting }
