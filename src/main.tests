@@ -1,10 +1,20 @@
 // These tests run the real main on a simulated machine.
 import server/scenarios { CommandResult, run_command }
 
-fn expect_output(arguments: Str, expected: Str) {
+pub fn expect_output(arguments: Str, expected: Str) {
+  expect output_of(arguments) == "{expected}\n"
+}
+
+// Returns the report of a run, which has to exit with 0 and print no error.
+pub fn output_of(arguments: Str) -> Text {
+  var output = ""
   scenarios.run(main, autostart: false, () => {
-    expect run_command(arguments) == CommandResult { stdout: "{expected}\n" }
+    finished = run_command(arguments)
+    expect finished == CommandResult { stdout: finished.stdout }
+    output = finished.stdout
   })
+
+  output
 }
 
 fn parse(arguments: Str) -> Options { cli.parse<Options>("cooling", arguments.words().list()) }
@@ -470,31 +480,6 @@ test "a unit that's extra or down has no turn to end" with scenarios {
   )
 }
 
-test "an order to a unit whose turn is over keeps its place in the queue" with scenarios {
-  expect_output(
-    "--units 3 --need 2 --turn 10m --for 13m --crash 3@1m+11m --end-turn 1@11m",
-    """
-      2 of 3 units must run, in turns of 10m. All are cooling at the start.
-      00:00:17  unit 3 was extra, and stands down
-      00:01:00  unit 3 crashes
-      00:11:00  the operator ends unit 1's turn
-      00:12:00  unit 3 returns, and cools
-      00:12:17  unit 3 was extra, and stands down
-      00:12:19  unit 3 starts, to relieve unit 1
-      00:12:20  HANDOVER: unit 1 rests, relieved by unit 3
-      00:12:22  unit 1 starts, to relieve unit 2
-      00:12:23  HANDOVER: unit 2 rests, relieved by unit 1
-      After 13m:
-        unit 1 ran for 12m 58s, 2 starts
-        unit 2 ran for 12m 23s, 1 start
-        unit 3 ran for 1m 15s, 3 starts
-        3,360 messages: 0 lost, 0 delayed, 0 repeated
-        2 handovers
-        never short of cooling
-      """,
-  )
-}
-
 test "an order reaches a unit that's cut off, and holds through a crash" with scenarios {
   expect_output(
     "--units 3 --need 1 --turn 10m --for 6m --cut 1@4m+6s --end-turn 1@4m1s --crash 1@4m3s+3s",
@@ -672,53 +657,6 @@ test "a return is unsteady at ten timeouts after the last, and not a second late
   )
 }
 
-test "a unit that gets its duty back keeps its place in the queue" with scenarios {
-  expect_output(
-    "--units 5 --need 3 --turn 1h --min-rest 45m --for 7h --crash 5@50m+5m --crash 1@55m+7d",
-    """
-      3 of 5 units must run, in turns of 1h. All are cooling at the start.
-      00:00:17  unit 4 was extra, and stands down
-      00:00:17  unit 5 was extra, and stands down
-      00:45:19  unit 4 starts, to relieve unit 1
-      00:45:20  HANDOVER: unit 1 rests, relieved by unit 4
-      00:45:21  unit 5 starts, to relieve unit 2
-      00:45:22  HANDOVER: unit 2 rests, relieved by unit 5
-      00:50:00  unit 5 crashes
-      00:50:00  SHORT: 2 cooling, 3 needed
-      00:50:14  unit 1 starts: a running unit is silent (EARLY: off for 4m 54s)
-      00:50:14  cooling is restored, after 14s short
-      00:50:30  unit 1 begins a turn in a silent unit's place
-      00:55:00  unit 1 crashes
-      00:55:00  unit 5 returns, and cools (EARLY: off for 5m)
-      01:30:24  unit 2 starts, to relieve unit 3
-      01:30:25  HANDOVER: unit 3 rests, relieved by unit 2
-      02:15:27  unit 3 starts, to relieve unit 4
-      02:15:28  HANDOVER: unit 4 rests, relieved by unit 3
-      03:00:30  unit 4 starts, to relieve unit 5
-      03:00:31  HANDOVER: unit 5 rests, relieved by unit 4
-      03:45:33  unit 5 starts, to relieve unit 2
-      03:45:34  HANDOVER: unit 2 rests, relieved by unit 5
-      04:30:36  unit 2 starts, to relieve unit 3
-      04:30:37  HANDOVER: unit 3 rests, relieved by unit 2
-      05:15:39  unit 3 starts, to relieve unit 4
-      05:15:40  HANDOVER: unit 4 rests, relieved by unit 3
-      06:00:42  unit 4 starts, to relieve unit 5
-      06:00:43  HANDOVER: unit 5 rests, relieved by unit 4
-      06:45:45  unit 5 starts, to relieve unit 2
-      06:45:46  HANDOVER: unit 2 rests, relieved by unit 5
-      After 7h:
-        unit 1 ran for 50m 6s, 2 starts, 1 early
-        unit 2 ran for 5h 15m 42s, 3 starts
-        unit 3 ran for 5h 29m 56s, 3 starts
-        unit 4 ran for 4h 44m 54s, 4 starts
-        unit 5 ran for 4h 39m 52s, 5 starts, 1 early
-        415,200 messages: 0 lost, 0 delayed, 0 repeated
-        10 handovers
-        short of cooling 1 time, for 14s in all and 14s at most
-      """,
-  )
-}
-
 test "the unit that was covering takes a silent unit's place before one that's ordered off"
     with scenarios {
   expect_output(
@@ -773,29 +711,6 @@ test "a relieved unit takes a silent unit's place if there's no other extra" wit
         79,174 messages: 0 lost, 0 delayed, 0 repeated
         1 handover
         short of cooling 1 time, for 14s in all and 14s at most
-      """,
-  )
-}
-
-test "a wait that's longer by one second goes first" with scenarios {
-  expect_output(
-    "--units 3 --need 2 --min-rest 30m --for 70m --end-turn 2@10m --end-turn 1@10m1s",
-    """
-      2 of 3 units must run, in turns of 6h. All are cooling at the start.
-      00:00:17  unit 3 was extra, and stands down
-      00:10:00  the operator ends unit 2's turn
-      00:10:01  the operator ends unit 1's turn
-      00:30:19  unit 3 starts, to relieve unit 2
-      00:30:20  HANDOVER: unit 2 rests, relieved by unit 3
-      01:00:22  unit 2 starts, to relieve unit 1
-      01:00:23  HANDOVER: unit 1 rests, relieved by unit 2
-      After 1h 10m:
-        unit 1 ran for 1h 23s, 1 start
-        unit 2 ran for 39m 58s, 2 starts
-        unit 3 ran for 39m 58s, 2 starts
-        25,200 messages: 0 lost, 0 delayed, 0 repeated
-        2 handovers
-        never short of cooling
       """,
   )
 }
@@ -1036,32 +951,9 @@ test "a seed always gives the same crashes and cuts" with scenarios {
   )
 }
 
-fn expect_first_handover(arguments: Str, expected: Str) {
-  scenarios.run(main, autostart: false, () => {
-    report = run_command(arguments).stdout
-    expect report.lines().first_where(line => line.contains("HANDOVER")) == expected
-  })
-}
-
-test "of two equal waits, the lowest number goes first" with scenarios {
-  expect_first_handover(
-    "--units 3 --need 2 --min-rest 3m --for 4m --end-turn 1,2@1m",
-    "00:03:20  HANDOVER: unit 1 rests, relieved by unit 3",
-  )
-}
-
-test "a longer wait goes first from the second that its least run is complete" with scenarios {
-  expect_first_handover(
-    "--units 3 --need 2 --min-run 1m --for 4m --crash 2@115s+5s --end-turn 2@130s --end-turn 1@3m",
-    "00:03:02  HANDOVER: unit 2 rests, relieved by unit 3",
-  )
-}
-
 test "random crashes and cuts are reported" with scenarios {
-  scenarios.run(main, autostart: false, () => {
-    report = run_command("--for 30m --crash-every 3m --cut-every 3m --outage 1m").stdout
-    for words in ["crashes", "returns", "cuts off", "reconnects"] { expect report.contains(words) }
-  })
+  report = output_of("--for 30m --crash-every 3m --cut-every 3m --outage 1m")
+  for words in ["crashes", "returns", "cuts off", "reconnects"] { expect report.contains(words) }
 }
 
 test "every event is printed, however many fall in one second" with scenarios {
@@ -1080,20 +972,16 @@ test "every event is printed, however many fall in one second" with scenarios {
 }
 
 test "the seed decides the outages too" with scenarios {
-  scenarios.run(main, autostart: false, () => {
-    arguments = "--for 10m --crash-every 1m --outage 1m --seed"
-    expect run_command("{arguments} 1").stdout != run_command("{arguments} 2").stdout
-  })
+  arguments = "--for 10m --crash-every 1m --outage 1m --seed"
+  expect output_of("{arguments} 1") != output_of("{arguments} 2")
 }
 
 test "the seed decides the run" with scenarios {
-  scenarios.run(main, autostart: false, () => {
-    arguments = "--turn 2m --for 10m --loss 30 --repeat 20 --delay 4s --seed"
-    first = run_command("{arguments} 1").stdout
-    expect first.contains("HANDOVER")
-    expect run_command("{arguments} 1").stdout == first
-    expect run_command("{arguments} 2").stdout != first
-  })
+  arguments = "--turn 2m --for 10m --loss 30 --repeat 20 --delay 4s --seed"
+  first = output_of("{arguments} 1")
+  expect first.contains("HANDOVER")
+  expect output_of("{arguments} 1") == first
+  expect output_of("{arguments} 2") != first
 }
 
 // No two of the values are the same, so that none can stand in for another.
@@ -1157,11 +1045,9 @@ test "settings that make no sense are refused" with scenarios {
 expect parse("--turn 10m --min-run 10m").scenario().policy.min_run == 600
 
 test "a unit isn't said to be reconnected while another cut still holds it" with scenarios {
-  scenarios.run(main, autostart: false, () => {
-    report = run_command("--units 3 --need 1 --for 8m --cut 3@1m+5m --cut 3@2m+1m").stdout
-    expect report.lines().filter(line => line.contains("reconnects"))
-      == ["00:06:00  the network reconnects unit 3"]
-  })
+  report = output_of("--units 3 --need 1 --for 8m --cut 3@1m+5m --cut 3@2m+1m")
+  expect report.lines().filter(line => line.contains("reconnects"))
+    == ["00:06:00  the network reconnects unit 3"]
 }
 
 type Cut { members: Members, from: Start, length: Lasting }
