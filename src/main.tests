@@ -1,9 +1,6 @@
-// These tests run the real main on a simulated machine.
+// Tests that the command reads its options, refuses wrong ones and prints every event. Its helpers
+// run the real main on a simulated machine, here and for the whole runs in runs/.
 import server/scenarios { CommandResult, run_command }
-
-pub fn expect_output(arguments: Str, expected: Str) {
-  expect output_of(arguments) == "{expected}\n"
-}
 
 // Returns the report of a run, which has to exit with 0 and print no error.
 pub fn output_of(arguments: Str) -> Text {
@@ -17,22 +14,13 @@ pub fn output_of(arguments: Str) -> Text {
   output
 }
 
+pub fn expect_output(arguments: Str, expected: Str) {
+  expect output_of(arguments) == "{expected}\n"
+}
+
 fn parse(arguments: Str) -> Options { cli.parse<Options>("cooling", arguments.words().list()) }
 
-test "every event is printed, however many fall in one second" with scenarios {
-  arguments = "--units 6 --need 3 --turn 20s --timeout 5s --for 5m --loss 10 --delay 1s "
-    + "--crash 1,2,3,4,5,6@1m+9s --crash-every 1m --cut-every 1m --outage 30s"
-
-  scenario = parse(arguments).scenario()
-  var run = Simulation(scenario)
-  var lines: List<Text> = [report.heading(scenario.policy)]
-  for now in 0..300 {
-    lines.append(run.step().map(event => report.event_line(now, event, scenario.policy)))
-  }
-
-  expect run.totals.handovers > 0 and run.totals.shortages > 0
-  expect_output(arguments, (lines + report.summary(run)).join("\n"))
-}
+pub fn scenario_of(arguments: Str) -> Scenario { parse(arguments).scenario() }
 
 // No two of the values are the same, so that none can stand in for another.
 test "every option reaches the simulation" {
@@ -40,7 +28,7 @@ test "every option reaches the simulation" {
     + "--crash 2@5s+6s --cut 5,6@8s+10s --crash-every 17s --cut-every 19s --outage 23s --seed 29 "
     + "--min-rest 31s --min-run 37s --end-turn 4,1@41s"
 
-  expect parse(arguments).scenario() == Scenario {
+  expect scenario_of(arguments) == Scenario {
     policy: Policy { units: 7, need: 3, turn: 120, timeout: 9, min_rest: 31, min_run: 37 },
     faults: Faults { loss: 11, repeat: 13, delay: 4 },
     plan: Plan {
@@ -65,6 +53,8 @@ test "with no options, a run is a day without faults" {
     plan: Plan { longest: 30 * 60 },
   }
 }
+
+expect scenario_of("--turn 10m --min-run 10m").policy.min_run == 600
 
 table Refused | arguments: Str                         | message: Str {
   too_few     | "--units 2 --need 3"                   | "--need is more than --units"
@@ -92,54 +82,17 @@ test "settings that make no sense are refused" with scenarios {
   })
 }
 
-expect parse("--turn 10m --min-run 10m").scenario().policy.min_run == 600
+test "every event is printed, however many fall in one second" with scenarios {
+  arguments = "--units 6 --need 3 --turn 20s --timeout 5s --for 5m --loss 10 --delay 1s "
+    + "--crash 1,2,3,4,5,6@1m+9s --crash-every 1m --cut-every 1m --outage 30s"
 
-test "a unit isn't said to be reconnected while another cut still holds it" with scenarios {
-  report = output_of("--units 3 --need 1 --for 8m --cut 3@1m+5m --cut 3@2m+1m")
-  expect report.lines().filter(line => line.contains("reconnects"))
-    == ["00:06:00  the network reconnects unit 3"]
-}
-
-type Cut { members: Members, from: Start, length: Lasting }
-
-type Members = Int where 1 <= it <= 15  // a bit for each of four units
-type Start = Int where 0 <= it <= 30
-type Lasting = Int where 1 <= it <= 20
-
-// Works out who is cut off from the reported events alone, and compares that with the network.
-test "what's reported of any cuts is so" (cuts: List<Cut>, seed: u32, has_random_cuts: Bool) {
-  var arguments = "--units 4 --seed {seed} --outage 20s"
-  if has_random_cuts { arguments.add(" --cut-every 10s") }
-  for cut in cuts.first_items(4) {
-    units = [0, 1, 2, 3].filter(unit => (cut.members >> unit) & 1 == 1)
-    arguments.add(" --cut {units.map(unit => "{unit + 1}").join(",")}@{cut.from}s+{cut.length}s")
+  scenario = scenario_of(arguments)
+  var run = Simulation(scenario)
+  var lines: List<Text> = [report.heading(scenario.policy)]
+  for now in 0..300 {
+    lines.append(run.step().map(event => report.event_line(now, event, scenario.policy)))
   }
 
-  options = parse(arguments) catch _ {
-    expect cuts.first_items(4).any(cut => cut.members == 15)
-    return
-  }
-
-  var run = Simulation(options.scenario()), cut_off = Set<Int>()
-  for _ in 0..60 {
-    lost_before = run.network.counts.lost
-    for event in run.step() {
-      if event is :cut_off(units) {
-        for unit in units { cut_off.add(unit) }
-      }
-
-      if event is :reconnected(units) {
-        expect not units.is_empty() and units.all(unit => cut_off.has(unit))
-        cut_off.retain(unit => not units.has(unit))
-      }
-    }
-
-    expect (run.network.counts.lost == lost_before) == cut_off.is_empty()
-    for unit in 0..4 {
-      if cut_off.has(unit) { continue }
-      for other in 0..4 {
-        expect run.outages.separates(unit, other) == cut_off.has(other)
-      }
-    }
-  }
+  expect run.totals.handovers > 0 and run.totals.shortages > 0
+  expect_output(arguments, (lines + report.summary(run)).join("\n"))
 }
