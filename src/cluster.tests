@@ -1,15 +1,22 @@
 const policy = Policy { units: 3, need: 1, turn: 100, timeout: 10 }
 
+// Has each controller that can send do so to every peer. `arrival` is given the sender and the
+// receiver, and returns when their message arrives, or none if it's lost.
+fn Cluster.send_all(edit self, now: Seconds, arrival: fn(Unit, Unit) -> Seconds?) {
+  for from in 0..@policy.units {
+    if not @can_send(from, now) { continue }
+    for to in 0..@policy.units {
+      if from != to and arrival(from, to) is some(arrives_at) { @send(from, to, now, arrives_at) }
+    }
+  }
+}
+
 // Runs these seconds on a perfect network, and returns each change with its time.
 fn Cluster.run(edit self, from: Seconds, until: Seconds) -> List<(Seconds, Unit, Change)> {
   var log = List<(Seconds, Unit, Change)>()
   for now in from..until {
     for (unit, change) in @advance(now) { log.push((now, unit, change)) }
-    for sender in 0..policy.units {
-      for receiver in 0..policy.units {
-        if sender != receiver and not @is_down[sender] { @send(sender, receiver, now, now + 1) }
-      }
-    }
+    @send_all(now, (_, _) => now + 1)
   }
 
   log
@@ -86,14 +93,7 @@ test "a unit doesn't rest on an order while its own confirmation could count" {
     if now == 105 and has_crash { cluster.restart(1, now) }
     if now == 106 { expect cluster.end_turn(1, now) }
     for (unit, change) in cluster.advance(now) { log.push((now, unit, change)) }
-
-    for from in 0..3 {
-      for to in 0..3 {
-        if from != to {
-          cluster.send(from, to, now, max(now + 1, if to == 0 { 110 } else { 0 }))
-        }
-      }
-    }
+    cluster.send_all(now, (_, to) => if to == 0 { max(now + 1, 110) } else { now + 1 })
   }
 
   expect log == [
@@ -132,15 +132,11 @@ test "a unit that waits for relief gets it before any other gets it twice" (rush
     }
 
     passed_by.retain((unit, _) => cluster.controllers[unit].duty() is not none)
-    for from in 0..units {
-      if cluster.controllers[from].requests() is not none {
-        _ = passed_by.get_or_insert(from, Set())
-      }
-
-      for to in 0..units {
-        if from != to { cluster.send(from, to, now, now + rush.lags[from]) }
-      }
+    for unit, controller in cluster.controllers {
+      if controller.requests() is not none { _ = passed_by.get_or_insert(unit, Set()) }
     }
+
+    cluster.send_all(now, (from, _) => now + rush.lags[from])
   }
 
   expect rested.size == units
@@ -155,15 +151,13 @@ test "several mishaps in a row can leave a crash uncovered for over two timeouts
     _ = cluster.advance(now)
     if cluster.count_cooling() == 0 { short.push(now) }
 
-    for from in 0..4 {
-      for to in 0..4 {
-        is_cut = (from == 3 or to == 3) and 80 <= now < 106
-        is_lost = ((from, to) == (0, 3) and now >= 110) or ((from, to) == (3, 2) and now >= 118)
-        if from == to or cluster.is_down[from] or is_cut or is_lost { continue }
+    cluster.send_all(now, (from, to) => {
+      is_cut = (from == 3 or to == 3) and 80 <= now < 106
+      is_lost = ((from, to) == (0, 3) and now >= 110) or ((from, to) == (3, 2) and now >= 118)
+      if is_cut or is_lost { return none }
 
-        cluster.send(from, to, now, if (from, to, now) == (1, 0, 101) { 110 } else { now + 1 })
-      }
-    }
+      if (from, to, now) == (1, 0, 101) { 110 } else { now + 1 }
+    })
   }
 
   expect short.first() == 118 and short.last() == 126
