@@ -1,6 +1,7 @@
 // Tests that the command reads its options, refuses wrong ones and prints every event. Its helpers
 // run the real main on a simulated machine, here and for the whole runs in runs/.
 import server/scenarios { CommandResult, run_command }
+import ./outages { outage }
 
 // Returns the report of a run, which has to exit with 0 and print no error.
 pub fn output_of(arguments: Str) -> Text {
@@ -32,10 +33,7 @@ test "every option reaches the simulation" {
     policy: Policy { units: 7, need: 3, turn: 120, timeout: 9, min_rest: 31, min_run: 37 },
     faults: Faults { loss: 11, repeat: 13, delay: 4 },
     plan: Plan {
-      outages: [
-        Outage { kind: :crash, span: Span { units: [1], from: 5, length: 6 } },
-        Outage { kind: :cut, span: Span { units: [4, 5], from: 8, length: 10 } },
-      ],
+      outages: [outage(:crash, [1], from: 5, length: 6), outage(:cut, [4, 5], from: 8, length: 10)],
       crash_every: 17,
       cut_every: 19,
       longest: 23,

@@ -1,3 +1,7 @@
+pub fn outage(kind: Kind, take units: List<Unit>, from: Seconds, length: Seconds) -> Outage {
+  Outage { kind, span: Span { units, from, length } }
+}
+
 expect Span.read("1,3@1h30m+20s") == Span { units: [0, 2], from: 5400, length: 20 }
 expect Span.read("2,2@0s+1d") == Span { units: [1], from: 0, length: 86_400 }
 
@@ -11,16 +15,9 @@ test "a span reads back from its text" (unit: u16, from: u32, length: u32) {
   expect Span.read("{span}") == span
 }
 
-fn outage(kind: Kind, text: Str) -> Outage {
-  Outage { kind, span: Span.read(text) else panic("a test's span is malformed") }
-}
-
 test "a unit is down until the last of its overlapping crashes ends" {
-  var outages = Outages(
-    Plan { outages: [outage(:crash, "1@3s+2s"), outage(:crash, "1@1s+3s")] },
-    4,
-    random.new(1),
-  )
+  crashes = [outage(:crash, [0], from: 3, length: 2), outage(:crash, [0], from: 1, length: 3)]
+  var outages = Outages(Plan { outages: crashes }, 4, random.new(1))
   for now in 0..7 {
     _ = outages.advance(now)
     expect outages.is_down(0) == (1 <= now < 5)
@@ -29,7 +26,8 @@ test "a unit is down until the last of its overlapping crashes ends" {
 }
 
 test "a cut separates its units from the rest, and not from each other" {
-  var outages = Outages(Plan { outages: [outage(:cut, "1,2@0s+1s")] }, 4, random.new(1))
+  cut = outage(:cut, [0, 1], from: 0, length: 1)
+  var outages = Outages(Plan { outages: [cut] }, 4, random.new(1))
   _ = outages.advance(0)
   expect outages.separates(0, 2) and outages.separates(3, 1)
   expect not outages.separates(0, 1) and not outages.separates(2, 3) and not outages.is_down(0)

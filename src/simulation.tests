@@ -1,5 +1,5 @@
 import ./orders { Order }
-import ./outages { Outage, Span }
+import ./outages { Outage, outage }
 
 type Limit = Int where 0 <= it <= 30
 
@@ -209,12 +209,10 @@ test "just those that are first in line cover for a crash, and at once" {
   standbys = [Unit(need), Unit(need + 1), Unit(need + 2)]
 
   var outages = List<Outage>()
-  for at, (from, length) in cuts {
-    outages.push(Outage { kind: :cut, span: Span { units: [standbys[at]], from, length } })
-  }
+  for at, (from, length) in cuts { outages.push(outage(:cut, [standbys[at]], from, length)) }
 
   crashed = List.filled_by(need, unit => Unit(unit))
-  outages.push(Outage { kind: :crash, span: Span { units: crashed, from: 60, length: 60 } })
+  outages.push(outage(:crash, crashed, from: 60, length: 60))
 
   policy = Policy { units: need + 3, need, turn: 1000, timeout: 4, min_rest }
   var run = Simulation(Scenario { policy, plan: Plan { outages } })
@@ -230,10 +228,6 @@ test "just those that are first in line cover for a crash, and at once" {
     _ = run.step()
     expect standbys.filter(unit => run.cluster.is_cooling(unit)) == line[..need].sorted()
   }
-}
-
-fn crash(unit: Unit, from: Seconds, length: Seconds) -> Outage {
-  Outage { kind: :crash, span: Span { units: [unit], from, length } }
 }
 
 // One unit keeps returning within ten timeouts. In a twin of the run, it stays down from its second
@@ -256,12 +250,12 @@ test "a unit that keeps crashing cools when it's up, and is covered for like one
     gap = rng.between(2, longest_gap)
     length = rng.between(1, gap - 1)
     returns_at += gap
-    crashes.push(crash(shaky, returns_at - length, length))
+    crashes.push(outage(:crash, [shaky], returns_at - length, length))
   }
 
   scenario = Scenario { policy, faults, orders: random_orders(seed), seed }
   second_crash = crashes[1].span.from
-  stays_down = Plan { outages: [crashes[0], crash(shaky, second_crash, 300)] }
+  stays_down = Plan { outages: [crashes[0], outage(:crash, [shaky], second_crash, 300)] }
   var run = Simulation(Scenario { ..scenario, plan: Plan { outages: crashes } })
   var twin = Simulation(Scenario { ..scenario, plan: stays_down })
   for now in 0..300 {
@@ -309,13 +303,10 @@ test "just the unsteady units are reported so, and none of their messages is cou
 fn burst_of_outages(edit rng: random.Rng) -> List<Outage> {
   var outages = List<Outage>()
   for at in 0..rng.between(2, 5) {
-    span = Span {
-      units: [Unit(rng.below(5))],
-      from: rng.between(100, 110),
-      length: if at == 0 { 1000 } else { rng.between(1, 15) },
-    }
-
-    outages.push(Outage { kind: if rng.below(4) == 0 { :cut } else { :crash }, span })
+    unit = Unit(rng.below(5))
+    from = rng.between(100, 110)
+    length = if at == 0 { 1000 } else { rng.between(1, 15) }
+    outages.push(outage(if rng.below(4) == 0 { :cut } else { :crash }, [unit], from, length))
   }
 
   outages
