@@ -1,6 +1,7 @@
 // The command, which reads its options, runs one simulation and prints the report as it goes.
 import cli
 import ./network { Faults, Percent }
+import ./notation { is_whole_seconds }
 import ./orders { Order }
 import ./outages { Outage, Plan, Span }
 import ./protocol { Policy, shortest_timeout }
@@ -10,10 +11,10 @@ import ./simulation { Scenario, Simulation }
 type Count = Int where it >= 1
 type Units = Int where 1 <= it <= 1000
 
-type Length = Duration where outages.is_whole_seconds(it), "must be whole seconds, and not negative"
+type Length = Duration where is_whole_seconds(it), "must be whole seconds, and not negative"
 
 type Period = Duration
-  where it > 0s and outages.is_whole_seconds(it), "must be whole seconds, and at least 1s"
+  where it > 0s and is_whole_seconds(it), "must be whole seconds, and at least 1s"
 
 // Simulates cooling units that take turns, and reports each handover and each shortage of cooling.
 data Options {

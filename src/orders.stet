@@ -1,12 +1,12 @@
 // The operator's orders to end a turn, and when each is due.
-import ./outages
+import ./notation { format_units, parse_seconds, parse_units }
 import ./protocol { Seconds, Unit }
 
 // An order to some units. Its text is as in 1,2@3h, with units numbered from 1.
 pub data Order { units: List<Unit>, at: Seconds }
 
 Order is Shown {
-  fn text(self) -> Text { "{@units.map(unit => "{unit + 1}").join(",")}@{@at}s" }
+  fn text(self) -> Text { "{format_units(@units)}@{@at}s" }
 }
 
 pub Order is FromText {
@@ -14,7 +14,7 @@ pub Order is FromText {
 
   fn read(text: Str) -> Order? {
     (numbers, at) = text.cut('@')
-    Order { units: try outages.parse_units(numbers), at: try outages.parse_seconds(try at) }
+    Order { units: try parse_units(numbers), at: try parse_seconds(try at) }
   }
 }
 

@@ -1,6 +1,6 @@
 // When controllers are down and when the network is split, whether by plan or by chance.
 import random
-import time
+import ./notation { format_units, parse_seconds, parse_units }
 import ./protocol { Seconds, Unit }
 
 // A cut separates its units from all the others. They can still reach each other.
@@ -10,9 +10,7 @@ pub type Kind = crash | cut
 pub data Span { units: List<Unit>, from: Seconds, length: Seconds }
 
 Span is Shown {
-  fn text(self) -> Text {
-    "{@units.map(unit => "{unit + 1}").join(",")}@{@from}s+{@length}s"
-  }
+  fn text(self) -> Text { "{format_units(@units)}@{@from}s+{@length}s" }
 }
 
 pub Span is FromText {
@@ -25,24 +23,6 @@ pub Span is FromText {
     span = Span { units, from: try parse_seconds(from), length: try parse_seconds(try length) }
     if span.length > 0 { span } else { none }
   }
-}
-
-pub fn parse_units(numbers: Str) -> List<Unit>? {
-  var units = List<Unit>()
-  for number in numbers.split(',') {
-    units.push_unique(try Unit.of(try number.parse_digits(10) - 1))
-  }
-
-  units
-}
-
-pub fn is_whole_seconds(length: Duration) -> Bool {
-  length >= 0s and length.micros() % 1_000_000 == 0
-}
-
-pub fn parse_seconds(text: Str) -> Seconds? {
-  length = try time.parse_duration(text)
-  if is_whole_seconds(length) { length.seconds() } else { none }
 }
 
 pub data Outage { kind: Kind, span: Span }
