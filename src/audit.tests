@@ -241,7 +241,7 @@ fn Audit.check_change(edit self, unit: Unit, change: Change) {
     }
     :relieved_by(replacement)
         | :relieved_but_needed(replacement)
-        | :relieved_but_bound(replacement) => {
+        | :relieved_but_promised(replacement) => {
       // The replacement started for this unit, lately, and hasn't relieved another or rested since.
       expect @records[replacement].started_for.take() == unit
       expect @now - @records[replacement].started_at <= @cluster.policy.timeout
@@ -249,7 +249,7 @@ fn Audit.check_change(edit self, unit: Unit, change: Change) {
       if change is :relieved_by(_) { @check_stop(unit) }
 
       // Only a unit that has just relieved another cools on for that, so it takes an order.
-      if change is :relieved_but_bound(_) {
+      if change is :relieved_but_promised(_) {
         expect @now - @records[unit].started_at <= @cluster.policy.timeout
       }
     }

@@ -14,13 +14,13 @@ pub type Cluster {
   clock: Seconds = 0,                              // the latest time that the driver has given
 
   // A list to use again, since growing a new one every second takes a good part of a run's time.
-  spare: List<Message> = [],
+  empty_message_list: List<Message> = [],
 
   spoken_for_at: ProofOnly<List<Seconds>>,  // when a unit running in each slot last sent a message
   up_since: ProofOnly<List<Seconds>>,       // when each controller last started
 }
   claim @is_down.size == @controllers.size == @policy.units
-  claim @spare.is_empty()
+  claim @empty_message_list.is_empty()
 
   // A unit gives up a duty only for a newer one in its slot, so the newest is always held.
   claim every slot in 0..@policy.need { is_held(@controllers, Duty { slot, term: 0, holder: 0 }) }
@@ -207,7 +207,7 @@ pub fn Cluster.send(edit self, from: Unit, to: Unit, now: Seconds, arrives_at: S
 
   message = @controllers[from].message_to(to, now)
   prove if message.status is :on_duty(duty) { holds(@controllers[from], duty) }
-  @in_flight.get_or_insert_by(arrives_at, () => replace(edit @spare, [])).push(message)
+  @in_flight.get_or_insert_by(arrives_at, () => replace(edit @empty_message_list, [])).push(message)
   @spoken_for_at = proof_only(
     if @controllers[from].duty() is some(duty) {
       @spoken_for_at.with_item_at(duty.slot, now)
@@ -272,7 +272,7 @@ pub fn Cluster.advance(edit self, now: Seconds) -> List<(Unit, Change)> {
   }
 
   arrivals.clear()
-  @spare = arrivals
+  @empty_message_list = arrivals
 
   for unit in 0..@controllers.size {
     invariant every done in 0..unit {

@@ -99,7 +99,7 @@ test "a unit doesn't rest on an order while its own confirmation could count" {
   expect log == [
     (101, 1, :relieving(0)),
     (107, 2, :relieving(1)),
-    (108, 1, :relieved_but_bound(2)),
+    (108, 1, :relieved_but_promised(2)),
     (110, 0, :relieved_by(1)),
     (119, 1, :stood_down),
   ]

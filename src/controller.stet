@@ -30,20 +30,20 @@ type Role = standby(since: Seconds) | extra(Extra) | on_duty(Turn)
 
 // A change in what a unit is doing.
 pub type Change =
-  | relieving(Unit)            // It started cooling, at this unit's request.
-  | relieved_by(Unit)          // It rests, since this unit has confirmed.
-  | relieved_but_needed(Unit)  // This unit has confirmed, but it cools on for a silent one.
-  | relieved_but_bound(Unit)   // This unit has confirmed, but it cools on to keep its promise.
-  | lost_contact               // It started cooling, since every peer is silent.
-  | covering                   // It started cooling, since a running unit is silent.
-  | took_duty                  // It was extra, and has begun a turn in a silent unit's place.
-  | superseded_by(Unit)        // It cools on as an extra, since this unit now has its duty.
-  | stood_down                 // It was extra, and rests.
+  | relieving(Unit)              // It started cooling, at this unit's request.
+  | relieved_by(Unit)            // It rests, since this unit has confirmed.
+  | relieved_but_needed(Unit)    // This unit has confirmed, but it cools on for a silent one.
+  | relieved_but_promised(Unit)  // This unit has confirmed, but it cools on for its promise.
+  | lost_contact                 // It started cooling, since every peer is silent.
+  | covering                     // It started cooling, since a running unit is silent.
+  | took_duty                    // It was extra, and has begun a turn in a silent unit's place.
+  | superseded_by(Unit)          // It cools on as an extra, since this unit now has its duty.
+  | stood_down                   // It was extra, and rests.
 
 // Returns the unit that took the job, if this change is a handover.
 pub fn Change.replacement(self) -> Unit? {
   match self {
-    :relieved_by(other) | :relieved_but_needed(other) | :relieved_but_bound(other) => other
+    :relieved_by(other) | :relieved_but_needed(other) | :relieved_but_promised(other) => other
     :relieving(_) | :lost_contact | :covering | :took_duty | :superseded_by(_) | :stood_down => none
   }
 }
@@ -219,13 +219,13 @@ pub spec fn Controller.has_had_least_run(self, now: Seconds) -> Bool {
   now >= @started_at + @policy.min_run
 }
 
-fn Controller.must_cool_on(self, now: Seconds) -> Bool {
+fn Controller.is_too_soon_to_rest(self, now: Seconds) -> Bool {
   now - @started_at < @policy.min_run or @is_unsteady(now)
 }
 
-// A unit that must cool on isn't waiting for relief, even if its turn is over.
+// While it's too soon to rest, a unit isn't waiting for relief, even if its turn is over.
 fn Controller.is_waiting(self, turn: Turn, now: Seconds) -> Bool {
-  now >= turn.ends_at and not @must_cool_on(now)
+  now >= turn.ends_at and not @is_too_soon_to_rest(now)
 }
 
 fn Controller.overdue(self, now: Seconds) -> Seconds {
@@ -450,7 +450,7 @@ pub fn Controller.receive(edit self, message: Message, now: Seconds) -> Change? 
       // The unit that this one relieved may yet rest on its word, so that has to stay true.
       if @promise is some(promise) and now <= promise.until {
         @role = extra_from(now, is_relieved: true)
-        return :relieved_but_bound(message.from)
+        return :relieved_but_promised(message.from)
       }
 
       @role = :standby(since: now)
@@ -488,7 +488,7 @@ pub fn Controller.tick(edit self, now: Seconds) -> Change? {
         == (@has_had_least_run(now)
           and not @is_unsteady(now)
           and now - extra.needed_at > @policy.timeout
-          and @peers.fill_every_slot(@policy.need, now))
+          and @peers.is_every_slot_filled(now))
     }
   }
 
@@ -632,8 +632,8 @@ fn Controller.tick_as_extra(edit self, extra: Extra, now: Seconds) -> Change? {
     return none
   }
 
-  if now - extra.needed_at <= @policy.timeout or @must_cool_on(now) { return none }
-  if not @peers.fill_every_slot(@policy.need, now) { return none }
+  if now - extra.needed_at <= @policy.timeout or @is_too_soon_to_rest(now) { return none }
+  if not @peers.is_every_slot_filled(now) { return none }
 
   @role = :standby(since: now)
   :stood_down

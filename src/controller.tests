@@ -380,7 +380,7 @@ test "a replacement that hears no more from the old unit may rest a timeout afte
 
   bench.now = each(111, 112)
   change = bench.deliver(bench.message(2, 1))
-  expect change == if bench.now == 111 { :relieved_but_bound(2) } else { :relieved_by(2) }
+  expect change == if bench.now == 111 { :relieved_but_promised(2) } else { :relieved_by(2) }
 }
 
 test "a message from before the request doesn't free a restarted replacement of its promise" {

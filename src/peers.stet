@@ -166,20 +166,20 @@ pub fn Peers.slot_of(self, unit: Unit, now: Seconds) -> Size? {
 }
 
 // Whether each of the room's slots has a reachable peer that says it's running there.
-pub fn Peers.fill_every_slot(self, need: Int, now: Seconds) -> Bool {
-  claim if result { @count_on_duty(now) >= need }
-  claim result == every slot in 0..need {
+pub fn Peers.is_every_slot_filled(self, now: Seconds) -> Bool {
+  claim if result { @count_on_duty(now) >= @slots.size }
+  claim result == every slot in 0..@slots.size {
     any unit in 0..@peers.size { @slot_of(unit, now) is some(held) and held == slot }
   }
 
-  slots = List.filled_by(@peers.size, unit => @slot_of(unit, now))
-  for slot in 0..need {
-    invariant every filled in 0..slot { slots.any(held => held is some(s) and s == filled) }
+  held_slots = List.filled_by(@peers.size, unit => @slot_of(unit, now))
+  for slot in 0..@slots.size {
+    invariant every filled in 0..slot { held_slots.any(held => held is some(s) and s == filled) }
 
-    if not slots.any(held => held is some(s) and s == slot) { return false }
+    if not held_slots.any(held => held is some(s) and s == slot) { return false }
   }
 
-  proof protocol.one_unit_for_each_slot(slots, need)
+  proof protocol.one_unit_for_each_slot(held_slots, @slots.size)
   true
 }
 

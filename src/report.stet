@@ -57,7 +57,7 @@ fn describe_change(unit: Str, change: Change) -> Text {
     :relieved_but_needed(other) => {
       "HANDOVER: {unit} is relieved by {name(other)}, but cools on: a running unit is silent"
     }
-    :relieved_but_bound(other) => {
+    :relieved_but_promised(other) => {
       "HANDOVER: {unit} is relieved by {name(other)}, but cools on: "
         + "its own confirmation may still count"
     }

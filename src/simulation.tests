@@ -60,7 +60,7 @@ test "the events tell the whole run, and the totals agree with them" (
         }
         :changed(unit, :took_duty | :superseded_by(_) | :relieved_but_needed(_), mark) =>
           expect cooling.has(unit) and mark is none
-        :changed(unit, :relieved_but_bound(_), mark) =>
+        :changed(unit, :relieved_but_promised(_), mark) =>
           expect has_orders and cooling.has(unit) and mark is none
         :crashed(unit) => cooling.retain(other => other != unit)
         :short(count) => reported_short = count
@@ -72,7 +72,7 @@ test "the events tell the whole run, and the totals agree with them" (
       }
 
       if event
-          is :changed(_, :relieved_by(_) | :relieved_but_needed(_) | :relieved_but_bound(_), _) {
+          is :changed(_, :relieved_by(_) | :relieved_but_needed(_) | :relieved_but_promised(_), _) {
         handovers += 1
       }
     }
