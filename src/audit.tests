@@ -37,7 +37,7 @@ type Record {
   rested_at: Seconds = 0,
   returned_at: Seconds? = none,
   steady_at: Seconds = 0,
-  is_relieved: Bool = false,  // whether its latest change since it restarted was a handover
+  has_just_handed_over: Bool = false,  // whether that was its latest change since it restarted
   arrivals: Set<Seconds> = Set(),
   run_time: Seconds = 0,
   turn_ends_at: Seconds = 0,
@@ -55,7 +55,7 @@ type Dispatch {
   was_resting: Bool,
   was_rested: Bool,
   was_extra: Bool,
-  was_relieved: Bool,
+  had_just_handed_over: Bool,
   run_time: Seconds,
 }
 
@@ -126,7 +126,7 @@ fn Audit.give_orders(edit self) {
 fn Audit.restart(edit self, unit: Unit) {
   @cluster.restart(unit, @now)
   @records[unit].cooling_since = @now
-  @records[unit].is_relieved = false
+  @records[unit].has_just_handed_over = false
   @records[unit].latest.clear()
   @records[unit].in_time.clear()
 
@@ -180,7 +180,7 @@ fn Audit.send(edit self, from: Unit, to: Unit, delay: Seconds) {
     was_resting: @is_resting(from),
     was_rested: @is_resting(from) and @has_had_its_rest(from),
     was_extra: @cluster.is_cooling(from) and @cluster.controllers[from].duty() is none,
-    was_relieved: @records[from].is_relieved,
+    had_just_handed_over: @records[from].has_just_handed_over,
     run_time: @records[from].run_time,
   }
 
@@ -262,7 +262,7 @@ fn Audit.check_change(edit self, unit: Unit, change: Change) {
     :superseded_by(_) => {}
   }
 
-  @records[unit].is_relieved = change.replacement() is not none
+  @records[unit].has_just_handed_over = change.replacement() is not none
 }
 
 // Of the extras in reach, those that are cooling on after a handover come last, and the lowest
@@ -271,7 +271,7 @@ fn Audit.check_takeover(self, unit: Unit) {
   for peer in @reachable(unit) {
     if not peer.was_extra { continue }
 
-    expect (@records[unit].is_relieved, unit) < (peer.was_relieved, peer.from)
+    expect (@records[unit].has_just_handed_over, unit) < (peer.had_just_handed_over, peer.from)
   }
 }
 

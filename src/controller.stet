@@ -2,7 +2,7 @@
 // messages that arrive, calls `tick` once a second, and then sends `message_to` to each peer,
 // unless the unit is unsteady.
 import ./peers { Peers }
-import ./protocol { Duty, Handover, Message, Policy, Seconds, Status, Unit, is_past }
+import ./protocol { Duty, ExtraKind, Handover, Message, Policy, Seconds, Status, Unit, is_past }
 
 // A unit's turn at a duty.
 data Turn {
@@ -16,7 +16,7 @@ data Turn {
 data Extra {
   needed_at: Seconds,  // the last time that it had a reason to run
   alone_at: Seconds,   // the last time that it had no peer in contact, or else when it became extra
-  is_relieved: Bool,   // whether it's cooling on after a handover
+  kind: ExtraKind,
 }
 
 // A unit that starts for a request promises to cool for as long as its confirmation could count. A
@@ -106,7 +106,9 @@ pub spec fn Controller.is_needed(self, now: Seconds) -> Bool {
   @role is :on_duty(_) or (@role is :extra(extra) and extra.needed_at == now)
 }
 
-pub spec fn Controller.is_relieved(self) -> Bool { @role is :extra(extra) and extra.is_relieved }
+pub spec fn Controller.cools_on_after_handover(self) -> Bool {
+  @role is :extra(extra) and extra.kind is :after_handover
+}
 
 // Whatever a unit has confirmed stays true for the rest of this second. It also stays true for as
 // long as the confirmation could count, unless the message just heard closes the request. This
@@ -147,8 +149,8 @@ pub fn Controller.new(unit: Unit, policy: Policy, now: Seconds) -> Controller {
   Controller { unit, policy, started_at: now, role, peers: Peers(policy, now) }
 }
 
-fn extra_from(now: Seconds, is_relieved: Bool = false) -> Role {
-  :extra(Extra { needed_at: now, alone_at: now, is_relieved })
+fn extra_from(now: Seconds, kind: ExtraKind = :ordinary) -> Role {
+  :extra(Extra { needed_at: now, alone_at: now, kind })
 }
 
 // Starts again after a crash. Only the running time, the duty, the end of its turn, its promise and
@@ -157,7 +159,7 @@ fn extra_from(now: Seconds, is_relieved: Bool = false) -> Role {
 pub fn Controller.restart(edit self, now: Seconds) {
   claim @is_cooling() and @is_needed(now) and @duty() == (old self).duty()
   claim @turn_ends_at() == (old self).turn_ends_at() and @run_time == old @run_time
-  claim @started_at == now and @promise == old @promise and not @is_relieved()
+  claim @started_at == now and @promise == old @promise and not @cools_on_after_handover()
 
   // All that was asked or heard before the crash is forgotten.
   claim @requests() is none and @confirms() is none
@@ -257,7 +259,7 @@ pub fn Controller.message_to(self, to: Unit, now: Seconds) -> Message {
   // A unit gives its true status, rest, hours and wait for relief.
   claim match result.status {
     :standby(left) => @role is :standby(since) and left == max(since + @policy.min_rest - now, 0)
-    :extra(is_relieved) => @is_cooling() and @duty() is none and is_relieved == @is_relieved()
+    :extra(kind) => @role is :extra(extra) and kind == extra.kind
     :on_duty(duty) => @is_cooling() and @duty() == duty
   }
 
@@ -276,7 +278,7 @@ pub fn Controller.message_to(self, to: Unit, now: Seconds) -> Message {
 
   status: Status = match @role {
     :standby(since) => :standby(rest_left: rest_left(since, @policy, now))
-    :extra(extra) => :extra(is_relieved: extra.is_relieved)
+    :extra(extra) => :extra(extra.kind)
     :on_duty(turn) => :on_duty(turn.duty)
   }
 
@@ -398,9 +400,10 @@ pub fn Controller.receive(edit self, message: Message, now: Seconds) -> Change? 
   // Whenever the job passes on a good confirmation, that's reported as a handover. Nothing else is.
   claim result?.replacement() == if is_confirmed and @duty() is none { message.from } else { none }
 
-  // A unit counts as relieved from when it cools on after a handover, for whatever reason.
-  claim @is_relieved()
-    == ((old self).is_relieved() or (result?.replacement() is not none and @is_cooling()))
+  // An extra is ordinary unless it cools on after a handover, for whatever reason.
+  claim @cools_on_after_handover()
+    == ((old self).cools_on_after_handover()
+      or (result?.replacement() is not none and @is_cooling()))
 
   // A unit is reported to start, or to rest, exactly when it does.
   claim reports_switch(result, (old self).is_cooling(), @is_cooling())
@@ -443,13 +446,13 @@ pub fn Controller.receive(edit self, message: Message, now: Seconds) -> Change? 
 
       // While another slot is vacant, the room needs this unit even though it has been relieved.
       if @peers.count_vacancies(now) > 0 {
-        @role = extra_from(now, is_relieved: true)
+        @role = extra_from(now, :after_handover)
         return :relieved_but_needed(message.from)
       }
 
       // The unit that this one relieved may yet rest on its word, so that has to stay true.
       if @promise is some(promise) and now <= promise.until {
-        @role = extra_from(now, is_relieved: true)
+        @role = extra_from(now, :after_handover)
         return :relieved_but_promised(message.from)
       }
 
@@ -507,7 +510,7 @@ pub fn Controller.tick(edit self, now: Seconds) -> Change? {
     == ((old @role) is :extra(extra)
       and now - extra.alone_at > @policy.timeout
       and not @peers.is_alone(now)
-      and not @peers.has_extra_before(@unit, extra.is_relieved, now)
+      and not @peers.has_extra_before(@unit, extra.kind, now)
       and @peers.abandoned_slot(now) is not none)
 
   claim (result == :took_duty) == ((old self).duty() is none and @duty() is not none)
@@ -516,10 +519,10 @@ pub fn Controller.tick(edit self, now: Seconds) -> Change? {
       and @turn_ends_at() == now + @policy.turn
   }
 
-  // A relieved unit stays so while it's extra, and leaves a silent unit's place to an ordinary one.
-  claim @is_relieved() == ((old self).is_relieved() and @role is :extra(_))
-  claim if (old self).is_relieved() and @duty() is not none {
-    every other in 0..@policy.units { not @peers.says_extra(other, false, now) }
+  // An extra keeps its kind, and after a handover leaves a silent unit's place to an ordinary one.
+  claim @cools_on_after_handover() == ((old self).cools_on_after_handover() and @role is :extra(_))
+  claim if (old self).cools_on_after_handover() and @duty() is not none {
+    every other in 0..@policy.units { not @peers.says_extra(other, :ordinary, now) }
   }
 
   // Time alone never ends a duty, and an extra rests only if enough others say that they're
@@ -618,7 +621,7 @@ fn Controller.tick_on_standby(edit self, since: Seconds, now: Seconds) -> Change
 // sent after it was last needed, and a flickering link can't switch it on and off each second.
 fn Controller.tick_as_extra(edit self, extra: Extra, now: Seconds) -> Change? {
   if @peers.is_alone(now) {
-    @role = extra_from(now, extra.is_relieved)
+    @role = extra_from(now, extra.kind)
     return none
   }
 
@@ -642,8 +645,7 @@ fn Controller.tick_as_extra(edit self, extra: Extra, now: Seconds) -> Change? {
 // An extra is cooling anyway, so it's slow to take a duty. That keeps a unit that was cut off from
 // ousting a healthy one as it comes back. Extras go one at a time.
 fn Controller.duty_to_take(self, extra: Extra, now: Seconds) -> Duty? {
-  if now - extra.alone_at <= @policy.timeout
-      or @peers.has_extra_before(@unit, extra.is_relieved, now) {
+  if now - extra.alone_at <= @policy.timeout or @peers.has_extra_before(@unit, extra.kind, now) {
     return none
   }
 

@@ -3,7 +3,7 @@
 // A message's own timestamp can't show how long it was on its way, since the clocks differ. But it
 // echoes one of the receiver's timestamps, and can't be older than that. So a peer is in contact
 // while it has echoed a recent one, which also shows that the link works in both directions.
-import ./protocol { Duty, Message, Policy, Seconds, Status, Unit, quickest_answer }
+import ./protocol { Duty, ExtraKind, Message, Policy, Seconds, Status, Unit, quickest_answer }
 
 // What a peer said about itself, at some time between `echo` and `heard_at` by our clock.
 pub data Report {
@@ -354,21 +354,22 @@ pub spec fn Peers.is_ahead(
   }
 }
 
-pub spec fn Peers.says_extra(self, unit: Unit, is_relieved: Bool, now: Seconds) -> Bool {
-  @report(unit, now) is some(said) and said.status is :extra(theirs) and theirs == is_relieved
+pub spec fn Peers.says_extra(self, unit: Unit, kind: ExtraKind, now: Seconds) -> Bool {
+  @report(unit, now) is some(said) and said.status is :extra(theirs) and theirs == kind
 }
 
-// Whether a reachable extra comes before this one in taking a silent unit's place. One that's
-// relieved has just had its turn, so the ordinary ones come first, and then the lowest number.
-pub fn Peers.has_extra_before(self, unit: Unit, is_relieved: Bool, now: Seconds) -> Bool {
+// Whether a reachable extra comes before this one in taking a silent unit's place. One that has
+// handed over has just had its turn, so the ordinary ones come first, and then the lowest number.
+pub fn Peers.has_extra_before(self, unit: Unit, kind: ExtraKind, now: Seconds) -> Bool {
   claim result == any other in 0..@peers.size {
-    (@says_extra(other, false, now) and (is_relieved or other < unit))
-      or (@says_extra(other, true, now) and is_relieved and other < unit)
+    (@says_extra(other, :ordinary, now) and (kind is :after_handover or other < unit))
+      or (@says_extra(other, :after_handover, now) and kind is :after_handover and other < unit)
   }
 
   for other in 0..@peers.size {
     report = @report(other, now) else continue
-    if report.status is :extra(theirs) and (theirs, other) < (is_relieved, unit) { return true }
+    :extra(theirs) = report.status else continue
+    if (theirs is :after_handover, other) < (kind is :after_handover, unit) { return true }
   }
 
   false

@@ -27,16 +27,16 @@ test "a late message, or one from a peer that can't hear us, is echoed but isn't
 
 test "a repeated or overtaken message is ignored" {
   var peers = Peers(policy, 0)
-  expect peers.hear(message(1, echo: 20, status: :extra(is_relieved: false)), 22)
+  expect peers.hear(message(1, echo: 20, status: :extra(:ordinary)), 22)
   expect not peers.hear(message(1, echo: each(19, 20)), 23)
-  expect peers.report(1, 23)?.status == :extra(is_relieved: false)
+  expect peers.report(1, 23)?.status == :extra(:ordinary)
 }
 
 test "the least worn standby is chosen from those in contact" {
   var peers = Peers(policy, 0)
   expect peers.least_worn_standby(0) is none
 
-  _ = peers.hear(message(1, echo: 22, status: :extra(is_relieved: false), run_time: 1), 24)
+  _ = peers.hear(message(1, echo: 22, status: :extra(:ordinary), run_time: 1), 24)
   _ = peers.hear(message(2, echo: 22, run_time: 70), 24)
   _ = peers.hear(message(3, echo: 20, run_time: 60), 24)
   expect peers.least_worn_standby(30) == 3

@@ -37,8 +37,11 @@ pub fn Duty.supersedes(self, other: Duty) -> Bool {
 }
 
 // A standby unit is rested once it has no rest left. An extra unit is cooling as a precaution,
-// without a duty. It's relieved if it's cooling on after a handover, and otherwise ordinary.
-pub type Status = standby(rest_left: Seconds) | extra(is_relieved: Bool) | on_duty(Duty)
+// without a duty.
+pub type Status = standby(rest_left: Seconds) | extra(ExtraKind) | on_duty(Duty)
+
+// Whether an extra is cooling on after a handover, or became extra in any other way.
+pub type ExtraKind = ordinary | after_handover
 
 // One request for relief. `asked_at` is by the clock of `from`, and tells its requests apart.
 pub data Handover { from: Unit, to: Unit, asked_at: Seconds }
