@@ -2,7 +2,9 @@
 // messages that arrive, calls `tick` once a second, and then sends `message_to` to each peer,
 // unless the unit is unsteady.
 import ./peers { Peers }
-import ./protocol { Duty, ExtraKind, Handover, Message, Policy, Seconds, Status, Unit, is_past }
+import ./protocol {
+  Duty, ExtraKind, Handover, Message, Policy, Seconds, Status, Unit, Wait, is_past,
+}
 
 // A unit's turn at a duty.
 data Turn {
@@ -230,7 +232,11 @@ fn Controller.is_waiting(self, turn: Turn, now: Seconds) -> Bool {
   now >= turn.ends_at and not @is_too_soon_to_rest(now)
 }
 
-fn Controller.overdue(self, now: Seconds) -> Seconds {
+spec fn Controller.true_wait(self, now: Seconds) -> Seconds {
+  if @has_had_least_run(now) and @turn_ends_at() is some(end) { max(now - end, 0) } else { 0 }
+}
+
+fn Controller.wait_at(self, now: Seconds) -> Seconds {
   if @role is :on_duty(turn) and @is_waiting(turn, now) { now - turn.ends_at } else { 0 }
 }
 
@@ -264,14 +270,8 @@ pub fn Controller.message_to(self, to: Unit, now: Seconds) -> Message {
   }
 
   claim result.run_time == @run_time and result.requests == @requests()
-  claim result.overdue
-    == if @has_had_least_run(now) { max(now - (@turn_ends_at() else now), 0) } else { 0 }
-  claim result.next_overdue
-    == if @has_had_least_run(now + 1) and @turn_ends_at() is some(end) {
-      max(now + 1 - end, 0)
-    } else {
-      0
-    }
+  claim result.wait.when_sent == @true_wait(now)
+  claim result.wait.a_second_later == @true_wait(now + 1)
 
   claim result.from == @unit and result.to == to
   claim result.sent_at == now and result.echo == @peers.echo_for(to)
@@ -289,8 +289,7 @@ pub fn Controller.message_to(self, to: Unit, now: Seconds) -> Message {
     echo: @peers.echo_for(to),
     status,
     run_time: @run_time,
-    overdue: @overdue(now),
-    next_overdue: @overdue(now + 1),
+    wait: Wait { when_sent: @wait_at(now), a_second_later: @wait_at(now + 1) },
     requests: @requests(),
     confirms: @confirms(),
   }

@@ -324,9 +324,9 @@ test "after its least run, a unit's wait counts from the end of its turn" {
   bench.run_to(80, [0, 1, 2])
   bench.units[0].restart(bench.now + clock_offset(0))
   bench.run_to(129, [0, 1, 2])
-  expect bench.units[0].requests() is none and bench.message(0, 1).overdue == 0
+  expect bench.units[0].requests() is none and bench.message(0, 1).wait.when_sent == 0
   bench.run_to(130, [0, 1, 2])
-  expect bench.units[0].requests()?.to == 1 and bench.message(0, 1).overdue == 30
+  expect bench.units[0].requests()?.to == 1 and bench.message(0, 1).wait.when_sent == 30
 }
 
 test "losing a duty doesn't begin a least run" {
@@ -349,14 +349,14 @@ test "an order ends a turn at once, and the wait counts from then" {
   bench.run_to(40, [0, 1, 2])
   expect bench.end_turn(0)
   bench.run_to(41, [0, 1, 2])
-  expect bench.units[0].requests()?.to == 1 and bench.message(0, 1).overdue == 1
+  expect bench.units[0].requests()?.to == 1 and bench.message(0, 1).wait.when_sent == 1
 }
 
 test "a turn that's already over keeps its end" {
   var bench = Bench(2, need: 2)
   bench.run_to(130, [0, 1])
   expect bench.end_turn(1)
-  expect bench.message(1, 0).overdue == 30
+  expect bench.message(1, 0).wait.when_sent == 30
 }
 
 test "an order doesn't cut a least run short" {
@@ -366,9 +366,9 @@ test "an order doesn't cut a least run short" {
   bench.run_to(70, [0, 1, 2])
   expect bench.end_turn(0)
   bench.run_to(109, [0, 1, 2])
-  expect bench.units[0].requests() is none and bench.message(0, 1).overdue == 0
+  expect bench.units[0].requests() is none and bench.message(0, 1).wait.when_sent == 0
   bench.run_to(110, [0, 1, 2])
-  expect bench.units[0].requests()?.to == 1 and bench.message(0, 1).overdue == 40
+  expect bench.units[0].requests()?.to == 1 and bench.message(0, 1).wait.when_sent == 40
 }
 
 test "a replacement that hears no more from the old unit may rest a timeout after it started" {

@@ -3,25 +3,12 @@
 // A message's own timestamp can't show how long it was on its way, since the clocks differ. But it
 // echoes one of the receiver's timestamps, and can't be older than that. So a peer is in contact
 // while it has echoed a recent one, which also shows that the link works in both directions.
-import ./protocol { Duty, ExtraKind, Message, Policy, Seconds, Status, Unit, quickest_answer }
+part queue
+
+import ./protocol { Duty, ExtraKind, Message, Policy, Seconds, Status, Unit, Wait, quickest_answer }
 
 // What a peer said about itself, at some time between `echo` and `heard_at` by our clock.
-pub data Report {
-  status: Status,
-  run_time: Seconds,
-  overdue: Seconds,
-  next_overdue: Seconds,
-  echo: Seconds,
-  heard_at: Seconds,
-}
-
-// The wait to compare with that in a request. A second's messages are read one by one, so this
-// report may be a second behind. That's only certain if the request came without delay, and a guess
-// would make an equal wait look longer.
-fn Report.wait_beside(self, request: Message, now: Seconds) -> Seconds {
-  is_behind = @heard_at == now - 1 and request.echo == now - quickest_answer
-  if is_behind { @next_overdue } else { @overdue }
-}
+pub data Report { status: Status, run_time: Seconds, wait: Wait, echo: Seconds, heard_at: Seconds }
 
 type Peer { last_sent_at: Seconds? = none, report: Report? = none }
 
@@ -63,8 +50,7 @@ pub fn Peers.hear(edit self, message: Message, now: Seconds) -> Bool {
     @report(message.from, now) is some(report)
       and report.status == message.status
       and report.run_time == message.run_time
-      and report.overdue == message.overdue
-      and report.next_overdue == message.next_overdue
+      and report.wait == message.wait
       and message.echo == report.echo
       and report.heard_at == now
   }
@@ -107,8 +93,7 @@ pub fn Peers.hear(edit self, message: Message, now: Seconds) -> Bool {
   @peers[message.from].report = Report {
     status: message.status,
     run_time: message.run_time,
-    overdue: message.overdue,
-    next_overdue: message.next_overdue,
+    wait: message.wait,
     echo,
     heard_at: now,
   }
@@ -234,55 +219,6 @@ pub fn Peers.least_worn_standby(self, now: Seconds) -> Unit? {
   }
 
   best
-}
-
-// Whether a reachable peer has waited longer for relief than the sender of this request. One whose
-// replacement is in contact is no longer waiting, though it hasn't said so yet.
-pub fn Peers.has_longer_wait(self, request: Message, now: Seconds) -> Bool {
-  claim result == any unit in 0..@peers.size {
-    @report(unit, now) is some(said)
-      and said.wait_beside(request, now) > request.overdue
-      and said.status is :on_duty(duty)
-      and not @is_replaced(duty, now)
-  }
-
-  // Whatever was heard in the past, the only unit in contact in its slot is never passed over.
-  claim every unit in 0..@peers.size {
-    if @report(unit, now) is some(said)
-        and said.wait_beside(request, now) > request.overdue
-        and said.status is :on_duty(duty) {
-      result or any other in 0..@peers.size { other != unit and @slot_of(other, now) == duty.slot }
-    }
-  }
-
-  for unit in 0..@peers.size {
-    report = @report(unit, now) else continue
-    :on_duty(duty) = report.status else continue
-    if report.wait_beside(request, now) > request.overdue and not @is_replaced(duty, now) {
-      return true
-    }
-  }
-
-  false
-}
-
-// Whether a reachable peer has a later term in this duty's slot. The slot's `latest_term` can't
-// tell, since the unit that had that term may be down for days.
-fn Peers.is_replaced(self, duty: Duty, now: Seconds) -> Bool {
-  claim result == any unit in 0..@peers.size {
-    @report(unit, now) is some(said)
-      and said.status is :on_duty(theirs)
-      and theirs.slot == duty.slot
-      and theirs.term > duty.term
-  }
-
-  for unit in 0..@peers.size {
-    report = @report(unit, now) else continue
-    :on_duty(theirs) = report.status else continue
-    if theirs.slot == duty.slot and theirs.term > duty.term { return true }
-  }
-
-  false
 }
 
 // Counts the slots that no peer has reported from for a timeout.

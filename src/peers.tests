@@ -63,22 +63,23 @@ test "a slot's latest term is the highest that was heard, in whatever order" {
 }
 
 // A message from a unit on duty in a slot of its own, which is waiting for relief.
-fn waiting(from: Unit, echo: Seconds, overdue: Seconds) -> Message {
+fn waiting(from: Unit, echo: Seconds, waited: Seconds) -> Message {
   status: Status = :on_duty(Duty { slot: from, term: 0, holder: from })
-  Message { ..message(from, echo, status), overdue, next_overdue: overdue + 1 }
+  wait = Wait { when_sent: waited, a_second_later: waited + 1 }
+  Message { ..message(from, echo, status), wait }
 }
 
 test "last second's wait has grown beside a prompt request, but not one that may be as old" {
   var peers = Peers(Policy { ..policy, need: 3 }, 0)
-  expect peers.hear(waiting(2, echo: 20, overdue: 7), 22)
-  expect peers.has_longer_wait(waiting(1, echo: 21, overdue: 7), 23)
-  expect not peers.has_longer_wait(waiting(1, echo: 21, overdue: 8), 23)
-  expect not peers.has_longer_wait(waiting(1, echo: 20, overdue: 7), each(22, 23))
+  expect peers.hear(waiting(2, echo: 20, waited: 7), 22)
+  expect peers.has_longer_wait(waiting(1, echo: 21, waited: 7), 23)
+  expect not peers.has_longer_wait(waiting(1, echo: 21, waited: 8), 23)
+  expect not peers.has_longer_wait(waiting(1, echo: 20, waited: 7), each(22, 23))
 }
 
 test "the wait of a peer that has fallen silent doesn't go on growing" {
   var peers = Peers(Policy { ..policy, need: 3 }, 0)
-  expect peers.hear(waiting(2, echo: 20, overdue: 7), 22)
-  expect peers.has_longer_wait(waiting(1, echo: 22, overdue: 6), 24)
-  expect not peers.has_longer_wait(waiting(1, echo: 22, overdue: 7), 24)
+  expect peers.hear(waiting(2, echo: 20, waited: 7), 22)
+  expect peers.has_longer_wait(waiting(1, echo: 22, waited: 6), 24)
+  expect not peers.has_longer_wait(waiting(1, echo: 22, waited: 7), 24)
 }

@@ -51,6 +51,10 @@ pub spec fn is_past(handover: Handover?, now: Seconds) -> Bool {
   if handover is some(request) { request.asked_at <= now }
 }
 
+// How long a message's sender has waited for relief since its turn ended, or 0 if it isn't waiting.
+// A wait can jump from 0 when a least run ends, so the receiver couldn't work out the later one.
+pub data Wait { when_sent: Seconds = 0, a_second_later: Seconds = 0 }
+
 // The only message. Each steady controller sends one to each peer every second, and it says
 // everything, so the next one makes up for any that's lost.
 pub data Message {
@@ -60,8 +64,7 @@ pub data Message {
   echo: Seconds?,  // the latest `sent_at` that the sender has had from the receiver
   status: Status,
   run_time: Seconds = 0,
-  overdue: Seconds = 0,  // how long past the end of its turn, if the sender is waiting for relief
-  next_overdue: Seconds = 0,  // the same a second later, if it keeps its duty
+  wait: Wait = Wait {},
   requests: Handover? = none,
   confirms: Handover? = none,
 }

@@ -325,7 +325,7 @@ fn Simulation.waits(self, standby: Unit) -> Map<Unit, Seconds> {
     duty = peer.duty() else continue
     if peers.any(other => other.duty()?.supersedes(duty) == true) { continue }
 
-    waits[peer.unit] = peer.message_to(standby, then).overdue
+    waits[peer.unit] = peer.message_to(standby, then).wait.when_sent
   }
 
   waits
@@ -358,7 +358,7 @@ test "after a calm timeout, the longest wait goes first, whatever outages came b
       :changed(standby, :relieving(first), _) = event else continue
       if now - calm_since < policy.timeout { continue }
 
-      wait = before.cluster.controllers[first].message_to(standby, now - 1).overdue
+      wait = before.cluster.controllers[first].message_to(standby, now - 1).wait.when_sent
       for _, other in before.waits(standby) { expect other <= wait }
     }
   }
