@@ -410,55 +410,69 @@ pub fn Controller.receive(edit self, message: Message, now: Seconds) -> Change? 
 
   if not @peers.hear(message, now) { return none }
 
-  // The promise still holds for this second, so the order of its messages makes no difference.
-  if edit @promise is some(promise) and now < promise.until and message.closes(promise.request) {
-    promise.until = now
-  }
-
+  @shorten_promise(message, now)
   :on_duty(theirs) = message.status else return none
 
   match @role {
-    :standby(since) => {
-      request = try message.requests
-      if request.to != @unit { return none }
-
-      // The asker may have missed that this unit has run again since it said that it was rested.
-      if rest_left(since, @policy, now) > 0 { return none }
-
-      // Without a queue, the units whose messages come first could take every rest.
-      if @peers.has_longer_wait(message, now) { return none }
-
-      duty = Duty { slot: theirs.slot, term: theirs.term + 1, holder: @unit }
-      @role = :on_duty(Turn { duty, ends_at: now + @policy.turn, confirms: request })
-      @started_at = now
-      @promise = Promise { request, until: now + @policy.timeout }
-      :relieving(message.from)
-    }
+    :standby(since) => @consider_request(since, theirs, message, now)
     :extra(_) => none
-    :on_duty(turn) => {
-      if not theirs.supersedes(turn.duty) { return none }
-
-      if not @is_confirmation(message, now) {
-        @role = extra_from(now)
-        return :superseded_by(message.from)
-      }
-
-      // While another slot is vacant, the room needs this unit even though it has been relieved.
-      if @peers.count_vacancies(now) > 0 {
-        @role = extra_from(now, :after_handover)
-        return :relieved_but_needed(message.from)
-      }
-
-      // The unit that this one relieved may yet rest on its word, so that has to stay true.
-      if @promise is some(promise) and now <= promise.until {
-        @role = extra_from(now, :after_handover)
-        return :relieved_but_promised(message.from)
-      }
-
-      @role = :standby(since: now)
-      :relieved_by(message.from)
-    }
+    :on_duty(turn) => if theirs.supersedes(turn.duty) { @give_up_duty(message, now) } else { none }
   }
+}
+
+// A promise ends on word that its request is closed. It still holds for this second, so the order
+// of the second's messages makes no difference.
+fn Controller.shorten_promise(edit self, message: Message, now: Seconds) {
+  if edit @promise is some(promise) and now < promise.until and message.closes(promise.request) {
+    promise.until = now
+  }
+}
+
+// Starts this standby unit in the sender's slot, if the message has a request that it can accept.
+fn Controller.consider_request(
+  edit self,
+  since: Seconds,
+  theirs: Duty,
+  message: Message,
+  now: Seconds,
+) -> Change? {
+  proved require not @is_cooling()
+
+  request = try message.requests
+  if request.to != @unit { return none }
+
+  // The asker may have missed that this unit has run again since it said that it was rested.
+  if rest_left(since, @policy, now) > 0 { return none }
+  if @peers.has_longer_wait(message, now) { return none }
+
+  duty = Duty { slot: theirs.slot, term: theirs.term + 1, holder: @unit }
+  @role = :on_duty(Turn { duty, ends_at: now + @policy.turn, confirms: request })
+  @started_at = now
+  @promise = Promise { request, until: now + @policy.timeout }
+  :relieving(message.from)
+}
+
+// Leaves the slot to the sender, which has a newer duty there.
+fn Controller.give_up_duty(edit self, message: Message, now: Seconds) -> Change {
+  if not @is_confirmation(message, now) {
+    @role = extra_from(now)
+    return :superseded_by(message.from)
+  }
+
+  // While another slot is vacant, the room needs this unit even though it has been relieved.
+  if @peers.count_vacancies(now) > 0 {
+    @role = extra_from(now, :after_handover)
+    return :relieved_but_needed(message.from)
+  }
+
+  // The unit that this one relieved may yet rest on its word, so that has to stay true.
+  if @promise is some(promise) and now <= promise.until {
+    @role = extra_from(now, :after_handover)
+    return :relieved_but_promised(message.from)
+  }
+
+  @role = :standby(since: now)
+  :relieved_by(message.from)
 }
 
 fn Controller.is_confirmation(self, message: Message, now: Seconds) -> Bool {
@@ -585,10 +599,7 @@ pub fn Controller.tick(edit self, now: Seconds) -> Change? {
     :standby(since) => @tick_on_standby(since, now)
     :extra(extra) => @tick_as_extra(extra, now)
     :on_duty(turn) => {
-      if @is_waiting(turn, now) {
-        @role = :on_duty(Turn { ..turn, requests: @request_for_relief(now) })
-      }
-
+      @tick_on_duty(turn, now)
       none
     }
   }
@@ -650,6 +661,12 @@ fn Controller.duty_to_take(self, extra: Extra, now: Seconds) -> Duty? {
 
   (slot, latest_term) = try @peers.abandoned_slot(now)
   Duty { slot, term: latest_term + 1, holder: @unit }
+}
+
+fn Controller.tick_on_duty(edit self, turn: Turn, now: Seconds) {
+  if @is_waiting(turn, now) {
+    @role = :on_duty(Turn { ..turn, requests: @request_for_relief(now) })
+  }
 }
 
 // Keeps to the open request while its unit could still accept it, and otherwise chooses afresh. If
