@@ -133,6 +133,18 @@ pub spec fn keeps_promises(
   }
 }
 
+// A least run is timed from the second that the unit starts, and a rest from when it stops. Only a
+// restart makes a unit unsteady, or changes for how long.
+spec fn keeps_time(before: Controller, after: Controller, now: Seconds) -> Bool {
+  has_started = after.is_cooling() and not before.is_cooling()
+  after.started_at == (if has_started { now } else { before.started_at })
+    and after.returned_at == before.returned_at
+    and after.steady_at == before.steady_at
+    and if after.role is :standby(since) {
+      after.role == before.role or (before.is_cooling() and since == now)
+    }
+}
+
 // Nobody has run yet, so the lowest numbers take the first turns. Those are staggered, or the units
 // would all ask for the same replacement at once, turn after turn. The others cool until they hear
 // that they aren't needed.
@@ -331,7 +343,6 @@ pub fn Controller.receive(edit self, message: Message, now: Seconds) -> Change? 
   claim @peers == (old @peers).after_hearing(message, now)
   claim is_fresh or @role == old @role
   claim @run_time == old @run_time
-  claim @returned_at == old @returned_at and @steady_at == old @steady_at
 
   // A promise is for a timeout. It's cut short only on fresh word that its request is closed.
   claim if result is :relieving(_) {
@@ -344,19 +355,13 @@ pub fn Controller.receive(edit self, message: Message, now: Seconds) -> Change? 
     @promise == old @promise
   }
 
-  // No message starts a unit before it's rested, or moves the beginning of its rest.
+  // No message starts a unit before it's rested.
   claim if (old @role) is :standby(since) and now - since < @policy.min_rest { @role == old @role }
-  claim if @role is :standby(since) {
-    @role == old @role or ((old self).is_cooling() and since == now)
-  }
 
-  // No message ends a least run, and only a start begins one.
+  // No message ends a least run.
   claim if is_past((old self).requests(), now) and (old self).is_cooling() {
     @is_cooling() or @has_had_least_run(now)
   }
-
-  claim @started_at
-    == if @is_cooling() and not (old self).is_cooling() { now } else { old @started_at }
 
   // A rested unit that's asked starts, for a full turn, unless another unit has waited longer. No
   // message moves a turn's end.
@@ -406,6 +411,7 @@ pub fn Controller.receive(edit self, message: Message, now: Seconds) -> Change? 
 
   // A unit is reported to start, or to rest, exactly when it does.
   claim reports_switch(result, (old self).is_cooling(), @is_cooling())
+  claim keeps_time(old self, self, now)
   claim (result is :relieved_by(_)) == ((old self).is_cooling() and not @is_cooling())
 
   if not @peers.hear(message, now) { return none }
@@ -547,13 +553,7 @@ pub fn Controller.tick(edit self, now: Seconds) -> Change? {
   }
 
   claim reports_switch(result, (old self).is_cooling(), @is_cooling())
-
-  // A least run is timed from the second that the unit starts, and a rest from when it stops.
-  claim @started_at
-    == if @is_cooling() and not (old self).is_cooling() { now } else { old @started_at }
-  claim if @role is :standby(since) {
-    @role == old @role or ((old self).is_cooling() and since == now)
-  }
+  claim keeps_time(old self, self, now)
 
   claim if (old self).duty() is some(had) { @duty() == had }
   claim @confirms() == (old self).confirms() and result?.replacement() is none
@@ -563,7 +563,6 @@ pub fn Controller.tick(edit self, now: Seconds) -> Change? {
   // Each second of cooling counts toward the unit's hours, and no other.
   claim @run_time == old @run_time + Int(@is_cooling())
   claim @peers == old @peers
-  claim @returned_at == old @returned_at and @steady_at == old @steady_at
 
   // A new request goes out only once the turn and the least run are over, and to the least worn
   // reachable standby.
