@@ -1,6 +1,8 @@
 // The rules that each controller follows. They use no ports: the caller passes in the time and the
 // messages that arrive, calls `tick` once a second, and then sends `message_to` to each peer,
 // unless the unit is unsteady.
+part claims/receive
+
 import ./peers { Peers }
 import ./protocol {
   Duty, ExtraKind, Handover, Message, Policy, Seconds, Status, Unit, Wait, is_past,
@@ -110,6 +112,11 @@ pub spec fn Controller.is_needed(self, now: Seconds) -> Bool {
 
 pub spec fn Controller.cools_on_after_handover(self) -> Bool {
   @role is :extra(extra) and extra.kind is :after_handover
+}
+
+// Whether the unit is an extra whose time to stand down, or to take over, counts from this second.
+spec fn Controller.is_new_extra(self, kind: ExtraKind, now: Seconds) -> Bool {
+  @role is :extra(extra) and extra.kind == kind and extra.needed_at == now and extra.alone_at == now
 }
 
 // Whatever a unit has confirmed stays true for the rest of this second. It also stays true for as
@@ -313,106 +320,34 @@ fn is_open(request: Handover, policy: Policy, now: Seconds) -> Bool {
 }
 
 pub fn Controller.receive(edit self, message: Message, now: Seconds) -> Change? {
-  // A message puts a unit to rest only if it's from the replacement that the unit asked, says that
-  // the replacement is running, and answers the latest request in time.
+  // These say exactly what a message does. Every one is noted, but only a fresh one does more.
+  claim @peers == (old @peers).after_hearing(message, now)
+  claim @run_time == old @run_time and keeps_time(old self, self, now)
+  claim if (old @peers).is_fresh(message, now) {
+    times_promise(old self, self, result, message, now) and match old @role {
+      :standby(_) => answers_request(old self, self, result, message, now)
+      :extra(_) => carries_on(old self, self, result)
+      :on_duty(_) => yields_to_newer_duty(old self, self, result, message, now)
+    }
+  } else {
+    carries_on(old self, self, result) and @promise == old @promise
+  }
+
+  // The rest follow from those, and have to hold however the rules may change. A unit rests only on
+  // a good confirmation, with no slot vacant, and once it has had its least run.
   claim if (old self).is_cooling() and not @is_cooling() {
-    (old self).requests() is some(request)
-      and message.confirms == request
-      and message.from == request.to
-      and message.status is :on_duty(_)
-      and now - request.asked_at <= @policy.timeout
-      and result == :relieved_by(message.from)
+    (old self).is_confirmed_by(message, now)
+      and @peers.vacancies(now) == 0
+      and if is_past((old self).requests(), now) { @has_had_least_run(now) }
   }
 
-  // A unit confirms one request for each time that it starts, and takes on none while it runs.
+  // It confirms one request for each time that it starts, and starts for none before it's rested.
   claim if @confirms() is some(request) and (old self).confirms() != request {
-    not (old self).is_cooling() and message.requests == request and request.to == @unit
+    (old self).is_rested(now) and message.requests == request and request.to == @unit
   }
-
-  claim @requests() is none or @requests() == (old self).requests()
 
   claim if is_past((old self).requests(), now) { keeps_promises(old self, self, now, message) }
-
-  // A duty is given up only for a newer one in the same slot.
-  claim if (old self).duty() is some(had) and @duty() != had {
-    message.status is :on_duty(newer) and newer.supersedes(had)
-  }
-
-  // Every message is noted, but only a fresh one changes what the unit does.
-  spec is_fresh = (old @peers).is_fresh(message, now)
-  claim @peers == (old @peers).after_hearing(message, now)
-  claim is_fresh or @role == old @role
-  claim @run_time == old @run_time
-
-  // A promise is for a timeout. It's cut short only on fresh word that its request is closed.
-  claim if result is :relieving(_) {
-    @promise is some(made)
-      and message.requests == made.request
-      and made.until == now + @policy.timeout
-  } else if (old @promise) is some(made) and is_fresh and message.closes(made.request) {
-    @promise == Promise { ..made, until: min(made.until, now) }
-  } else {
-    @promise == old @promise
-  }
-
-  // No message starts a unit before it's rested.
-  claim if (old @role) is :standby(since) and now - since < @policy.min_rest { @role == old @role }
-
-  // No message ends a least run.
-  claim if is_past((old self).requests(), now) and (old self).is_cooling() {
-    @is_cooling() or @has_had_least_run(now)
-  }
-
-  // A rested unit that's asked starts, for a full turn, unless another unit has waited longer. No
-  // message moves a turn's end.
-  claim if is_fresh
-      and (old self).is_rested(now)
-      and message.status is :on_duty(theirs)
-      and message.requests is some(request)
-      and request.to == @unit
-      and not @peers.has_longer_wait(message, now) {
-    (@duty() is some(duty) and duty.slot == theirs.slot and duty.term == theirs.term + 1)
-      and @confirms() == request
-      and @turn_ends_at() == now + @policy.turn
-      and result == :relieving(message.from)
-  } else {
-    @duty() is none or @role == old @role
-  }
-
-  // Fresh word of a newer duty always ends the older one, so two units don't keep one slot.
-  claim if is_fresh and (old self).duty() is some(had) and message.status is :on_duty(theirs) {
-    (@duty() is none) == theirs.supersedes(had)
-  }
-
-  spec is_confirmed = (old self).requests() is some(request)
-    and message.confirms == request
-    and message.from == request.to
-    and now - request.asked_at <= (old @policy).timeout
-
-  // A confirmation that's in time does put the unit to rest, but never while a slot is vacant, or
-  // before its own promise has run out.
-  claim if (old self).is_cooling() and @peers.vacancies(now) > 0 { @is_cooling() }
-  claim if (old self).requests() is not none and @duty() is none {
-    is_free = not (@promise is some(made) and now <= made.until)
-    (not @is_cooling()) == (is_confirmed and @peers.vacancies(now) == 0 and is_free)
-  }
-
-  // No message hastens or puts off an extra's standing down, and a new extra waits in full.
-  claim if (old @role) is :extra(_) { @role == old @role }
-  claim @role == old @role or not @is_cooling() or @is_needed(now)
-
-  // Whenever the job passes on a good confirmation, that's reported as a handover. Nothing else is.
-  claim result?.replacement() == if is_confirmed and @duty() is none { message.from } else { none }
-
-  // An extra is ordinary unless it cools on after a handover, for whatever reason.
-  claim @cools_on_after_handover()
-    == ((old self).cools_on_after_handover()
-      or (result?.replacement() is not none and @is_cooling()))
-
-  // A unit is reported to start, or to rest, exactly when it does.
   claim reports_switch(result, (old self).is_cooling(), @is_cooling())
-  claim keeps_time(old self, self, now)
-  claim (result is :relieved_by(_)) == ((old self).is_cooling() and not @is_cooling())
 
   if not @peers.hear(message, now) { return none }
 
@@ -663,6 +598,8 @@ fn Controller.duty_to_take(self, extra: Extra, now: Seconds) -> Duty? {
 }
 
 fn Controller.tick_on_duty(edit self, turn: Turn, now: Seconds) {
+  proved require @role == :on_duty(turn)
+
   if @is_waiting(turn, now) {
     @role = :on_duty(Turn { ..turn, requests: @request_for_relief(now) })
   }
