@@ -1,7 +1,7 @@
 // The rules that each controller follows. They use no ports: the caller passes in the time and the
 // messages that arrive, calls `tick` once a second, and then sends `message_to` to each peer,
 // unless the unit is unsteady.
-part claims/receive
+part claims/receive, claims/tick
 
 import ./peers { Peers }
 import ./protocol {
@@ -117,6 +117,15 @@ pub spec fn Controller.cools_on_after_handover(self) -> Bool {
 // Whether the unit is an extra whose time to stand down, or to take over, counts from this second.
 spec fn Controller.is_new_extra(self, kind: ExtraKind, now: Seconds) -> Bool {
   @role is :extra(extra) and extra.kind == kind and extra.needed_at == now and extra.alone_at == now
+}
+
+// Whether the unit has a full turn ahead of it in this duty, and hasn't asked for relief.
+spec fn Controller.has_new_turn(self, slot: Int, term: Int, now: Seconds) -> Bool {
+  @role is :on_duty(turn)
+    and turn.duty.slot == slot
+    and turn.duty.term == term
+    and turn.ends_at == now + @policy.turn
+    and turn.requests is none
 }
 
 // Whatever a unit has confirmed stays true for the rest of this second. It also stays true for as
@@ -422,112 +431,33 @@ fn Controller.is_confirmation(self, message: Message, now: Seconds) -> Bool {
 }
 
 pub fn Controller.tick(edit self, now: Seconds) -> Change? {
-  // A unit with no peer in contact is cooling.
+  // These say exactly what a second does. Each second of cooling counts toward the unit's hours.
+  claim @run_time == old @run_time + Int(@is_cooling()) and keeps_time(old self, self, now)
+  claim @peers == old @peers and @promise == old @promise
+  claim match old @role {
+    :standby(_) => covers_in_line(old self, self, result, now)
+    :extra(extra) => takes_over_or_stands_down(old self, self, result, extra, now)
+    :on_duty(turn) => asks_for_relief(old self, self, result, turn, now)
+  }
+
+  // The rest follow from those, and have to hold however the rules may change. A unit with no peer
+  // in contact is cooling.
   claim if @peers.is_alone(now) { @is_cooling() }
 
-  // While slots are vacant, nobody stands down, and a standby unit stays at rest only if there's a
-  // unit ahead of it for each one. It starts for no other reason.
-  spec vacancies = (old @peers).vacancies(now)
-  claim if (old self).is_cooling() {
-    vacancies == 0 or @is_cooling()
-  } else {
-    ahead = @peers.count_ahead_of(@unit, old @run_time, (old self).is_rested(now), now)
-    @is_cooling() == (@peers.is_alone(now) or ahead < vacancies)
+  // Only an extra rests without a handover, and only if enough others say that they're running.
+  claim if (old self).is_cooling() and not @is_cooling() {
+    (old self).duty() is none
+      and @peers.vacancies(now) == 0
+      and @peers.count_on_duty(now) >= @policy.need
   }
 
-  // A steady extra stands down as soon as it has had its least run, hasn't been needed for a
-  // timeout, and has word from every slot. It's needed whenever it's alone or a slot is vacant.
-  claim if (old @role) is :extra(extra) {
-    if vacancies > 0 or @peers.is_alone(now) {
-      @is_needed(now)
-    } else {
-      (not @is_cooling())
-        == (@has_had_least_run(now)
-          and not @is_unsteady(now)
-          and now - extra.needed_at > @policy.timeout
-          and @peers.is_every_slot_filled(now))
-    }
-  }
-
-  // Its two waits start over only for those reasons, and when it starts cooling.
-  claim if @role is :extra(extra) {
-    if (old @role) is :extra(was) and not @peers.is_alone(now) {
-      extra.alone_at == was.alone_at and (vacancies > 0 or extra.needed_at == was.needed_at)
-    } else {
-      extra.alone_at == now and extra.needed_at == now
-    }
-  }
-
-  // The first extra takes over an abandoned slot, once it has been in contact for a timeout. Its
-  // duty is newer than any that it has heard of there.
-  claim (result == :took_duty)
-    == ((old @role) is :extra(extra)
-      and now - extra.alone_at > @policy.timeout
-      and not @peers.is_alone(now)
-      and not @peers.has_extra_before(@unit, extra.kind, now)
-      and @peers.abandoned_slot(now) is not none)
-
-  claim (result == :took_duty) == ((old self).duty() is none and @duty() is not none)
-  claim if result == :took_duty and @duty() is some(duty) {
-    @peers.abandoned_slot(now) == (duty.slot, duty.term - 1)
-      and @turn_ends_at() == now + @policy.turn
-  }
-
-  // An extra keeps its kind, and after a handover leaves a silent unit's place to an ordinary one.
-  claim @cools_on_after_handover() == ((old self).cools_on_after_handover() and @role is :extra(_))
+  // After a handover, an extra leaves a silent unit's place to an ordinary one.
   claim if (old self).cools_on_after_handover() and @duty() is not none {
     every other in 0..@policy.units { not @peers.says_extra(other, :ordinary, now) }
   }
 
-  // Time alone never ends a duty, and an extra rests only if enough others say that they're
-  // running.
-  claim if (old self).is_cooling() and not @is_cooling() {
-    (old self).duty() is none
-      and @peers.count_on_duty(now) >= @policy.need
-      and result == :stood_down
-  }
-
+  claim keeps_promises(old self, self, now, heard: none)
   claim reports_switch(result, (old self).is_cooling(), @is_cooling())
-  claim keeps_time(old self, self, now)
-
-  claim if (old self).duty() is some(had) { @duty() == had }
-  claim @confirms() == (old self).confirms() and result?.replacement() is none
-  claim keeps_promises(old self, self, now, heard: none) and @promise == old @promise
-  claim if (old self).turn_ends_at() is some(end) { @turn_ends_at() == end }
-
-  // Each second of cooling counts toward the unit's hours, and no other.
-  claim @run_time == old @run_time + Int(@is_cooling())
-  claim @peers == old @peers
-
-  // A new request goes out only once the turn and the least run are over, and to the least worn
-  // reachable standby.
-  claim if @requests() is some(request) and (old self).requests() != request {
-    (old @role) is :on_duty(turn)
-      and now >= turn.ends_at
-      and @has_had_least_run(now)
-      and request.from == @unit
-      and request.asked_at == now
-      and @peers.least_worn_standby(now) == request.to
-  }
-
-  // Once the turn is over, a request stands only while it's in time and its unit is a reachable,
-  // rested standby, so a unit never waits for one that can't accept.
-  claim if @requests() is some(request)
-      and @turn_ends_at() is some(end)
-      and now >= end
-      and @has_had_least_run(now)
-      and not @is_unsteady(now) {
-    now - request.asked_at <= @policy.timeout and @peers.says_rested(request.to, now)
-  }
-
-  // Nor does a steady unit run on without asking, if the least worn standby says that it's rested.
-  claim if (old @role) is :on_duty(turn)
-      and now >= turn.ends_at
-      and @has_had_least_run(now)
-      and not @is_unsteady(now)
-      and @peers.least_worn_standby(now) is some(chosen) {
-    @requests() is not none or not @peers.says_rested(chosen, now)
-  }
 
   change = match @role {
     :standby(since) => @tick_on_standby(since, now)

@@ -20,12 +20,8 @@ spec fn answers_request(
       and request.to == before.unit
       and not after.peers.has_longer_wait(message, now) {
     change == :relieving(message.from)
-      and after.role is :on_duty(turn)
-      and turn.duty.slot == theirs.slot
-      and turn.duty.term == theirs.term + 1
-      and turn.ends_at == now + before.policy.turn
-      and turn.confirms == request
-      and turn.requests is none
+      and after.has_new_turn(theirs.slot, theirs.term + 1, now)
+      and after.confirms() == request
   } else {
     carries_on(before, after, change)
   }
