@@ -2,10 +2,6 @@
 // rule compares the controller before and after, and is written apart from the code that it checks.
 part of controller
 
-spec fn carries_on(before: Controller, after: Controller, change: Change?) -> Bool {
-  after.role == before.role and change is none
-}
-
 // A rested standby that's asked starts, for a full turn, unless another unit has waited longer.
 spec fn answers_request(
   before: Controller,
