@@ -88,7 +88,8 @@ repeated, and whenever controllers crash or the operator ends a turn.
 - **One replacement never relieves two units.** It has to rest before it can start for another.
 - **A unit that loses contact with all its peers cools,** unless its controller is down.
 - **When a turn ends, the unit asks the standby in contact that reported the fewest running hours.**
-  That the unit then gets its rest, and that wear is even, is only tested.
+  It does so once it's steady and has had its least run, and that standby says it's rested. That the
+  unit then gets its rest, and that wear is even, is only tested.
 - **The total time short counts every second that the room is short,** and no other. That the
   printed report shows every handover and shortage is only tested.
 
